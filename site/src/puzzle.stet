@@ -1,0 +1,71 @@
+// Dealing a puzzle. A level and a seed always give the same one, so a link can name it.
+import random { Rng }
+import ./choices { Choice, is_same_shape, plausible_mistakes, wrong_choices }
+import ./folding { FoldCount, Snip, Turn, creases, notches, segment_count }
+import ./stages { Strip }
+
+// At a level that `cuts_inside`, the scissors miss the packet's outer layers.
+pub table Level | title: Str  | folds: FoldCount | most_layers: Size | cuts_inside: Bool {
+  hatchling     | "Hatchling" | 2                | 2                 | false
+  whelp         | "Whelp"     | 3                | 3                 | false
+  drake         | "Drake"     | 4                | 3                 | false
+  wyvern        | "Wyvern"    | 4                | 3                 | true
+  dragon        | "Dragon"    | 5                | 4                 | true
+}
+
+const most_choices = 4
+
+pub type Puzzle {
+  pub readonly level: Level,
+  pub readonly seed: Size,
+  pub readonly strip: Strip,
+  pub readonly snip: Snip,
+  pub readonly choices: List<Choice>,
+}
+  // The strip has just the notches that the snip makes, and there's at least one.
+  claim @snip.layers >= 1 and @snip.skipped + @snip.layers <= segment_count(@strip.folds.size)
+  claim @strip.notches == notches(@strip.folds, @snip)
+  // One choice is the right answer, and no other is that answer turned around.
+  claim @choices.count(choice => choice.mistake is none) == 1
+  claim every choice in @choices {
+    choice.folds.size == @strip.folds.size
+      and if choice.mistake is none {
+        choice.folds == @strip.folds
+      } else {
+        not is_same_shape(creases(choice.folds), creases(@strip.folds))
+      }
+  }
+
+pub fn deal(level: Level, seed: Size) -> Puzzle {
+  var rng = random.stream(seed, Int(level))
+  folds = List.filled_by(level.folds, _ => if rng.chance(0.5) { Turn.left } else { Turn.right })
+  snip = deal_snip(level, edit rng)
+  choices = deal_choices(folds, edit rng)
+  Puzzle { level, seed, strip: Strip { folds, notches: notches(folds, snip) }, snip, choices }
+}
+
+fn deal_snip(level: Level, edit rng: Rng) -> Snip {
+  layers = level.most_layers - rng.below(2)
+  spare = segment_count(level.folds) - layers
+  skipped = if level.cuts_inside { 1 + rng.below(spare - 1) } else { spare * rng.below(2) }
+  Snip { skipped, layers }
+}
+
+fn deal_choices(folds: [Turn], edit rng: Rng) -> List<Choice> {
+  var mistakes = plausible_mistakes(folds.size)
+  rng.shuffle(edit mistakes)
+  var choices = wrong_choices(folds, mistakes)
+  choices.truncate(most_choices - 1)
+  choices.insert(rng.below(choices.size + 1), Choice { folds, mistake: none })
+  choices
+}
+
+pub fn Puzzle.fold_count(self) -> FoldCount { @strip.folds.size }
+
+// The puzzle's name in a link, such as "drake-4071".
+pub fn Puzzle.code(self) -> Text { "{@level.name}-{@seed}" }
+
+pub fn from_code(code: Str) -> Puzzle? {
+  (name, some(digits)) = code.cut('-') else return none
+  deal(try Level.from_name(name), try Size.of(try digits.to_int()))
+}
