@@ -1,0 +1,72 @@
+import ./geometry { Point }
+import ./helpers { fold_orders, turns }
+import ./stages { arm_of }
+import ./track { Track }
+
+test "two left folds open to a hook that goes up, left, down and left" {
+  track = Track(unfolding_pose(turns("LL"), 2))
+  middles = List.filled_by(4, segment => track.middle(segment).svg())
+  expect middles == ["0.0,-0.5", "-0.7,-1.2", "-1.5,-0.5", "-2.2,0.2"]
+}
+
+test "each fold is drawn on the side that it's named for" {
+  for folds in fold_orders(1, 5) {
+    for fold, turn in folds {
+      track = Track(blend(folding_pose(folds, fold), folding_pose(folds, fold + 1), 0.5))
+      far_end = track.middle(segment_count(folds.size - fold) - 1)
+      expect (far_end.x < 0.0) == (turn == :left)
+    }
+  }
+}
+
+test "the packet's layers are drawn level, in the order that the rules give" {
+  for folds in fold_orders(1, 5) {
+    track = Track(folding_pose(folds, folds.size))
+    for layer in 1..segment_count(folds.size) {
+      left = track.middle(segment_in_layer(folds, layer - 1))
+      right = track.middle(segment_in_layer(folds, layer))
+      expect right.x - left.x > 0.04 and right.y.is_near(left.y, 1e-9)
+    }
+  }
+}
+
+test "at each stage, a segment is drawn beside the others in its arm" {
+  for folds in fold_orders(1, 5) {
+    for opened in 0..=folds.size {
+      track = Track(unfolding_pose(folds, opened))
+      for segment in 0..segment_count(folds.size) {
+        arm = arm_of(segment, opened)
+        (start, end) = (track.along(arm, 0.0), track.along(arm, 1.0))
+        middle = track.middle(segment)
+        expect middle.distance_to(start).is_near(middle.distance_to(end), 1e-9)
+        expect middle.distance_to(track.middle(arm)) < 1.5
+      }
+    }
+  }
+}
+
+fn side(from: Point, to: Point, point: Point) -> F64 {
+  (to.x - from.x) * (point.y - from.y) - (to.y - from.y) * (point.x - from.x)
+}
+
+fn crosses_itself(points: [Point]) -> Bool {
+  for i in 1..points.size {
+    for j in 1..i - 1 {
+      (a, b, c, d) = (points[i - 1], points[i], points[j - 1], points[j])
+      if side(a, b, c) * side(a, b, d) < -1e-12 and side(c, d, a) * side(c, d, b) < -1e-12 {
+        return true
+      }
+    }
+  }
+
+  false
+}
+
+test "paper that's at rest never passes through itself" {
+  for folds in fold_orders(1, 5) {
+    for count in 0..=folds.size {
+      expect not crosses_itself(Track(folding_pose(folds, count), sharpest: 0.4).points)
+      expect not crosses_itself(Track(unfolding_pose(folds, count), sharpest: 0.4).points)
+    }
+  }
+}
