@@ -1,0 +1,23 @@
+// The round that's being played.
+import ./puzzle { Level, deal }
+import ./round { Round }
+import ./steps { instant_at, ticks_per_step }
+
+const step_milliseconds = 1400.0
+
+pub var round = Round(deal(:drake, Random.below(1_000_000)))
+pub live instant = instant_at(@round.puzzle.fold_count(), @round.clock)
+
+task move_paper {
+  run while @round.is_moving()
+
+  var last_frame = await Window.next_frame()
+  loop {
+    now = await Window.next_frame()
+
+    // A hidden tab gets no frames, and shouldn't come back to find that it missed a fold.
+    steps = min(now - last_frame, 250.0) / step_milliseconds
+    last_frame = now
+    @round.advance((steps * F64(ticks_per_step)).round().to_int_clamped(1, ticks_per_step))
+  }
+}

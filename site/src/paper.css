@@ -1,0 +1,16 @@
+.paper { fill: none; stroke-linecap: round; stroke-linejoin: round }
+.shadow { stroke: #02140f; stroke-opacity: 0.16 }
+
+.face {
+  --side: #f7ecd4;
+  stroke: color-mix(in oklab, var(--side) calc(70% + var(--light) * 30%), #2a1208);
+  stroke-width: 2px;
+}
+
+.face.front { --side: var(--paper) }
+.edge { stroke: #fffdf6; stroke-width: 2px }
+.notch { stroke: var(--notch); stroke-width: 3px; fill: var(--notch); fill-opacity: 0.8 }
+
+.pin-shadow { fill: #02140f; opacity: 0.35 }
+.pin-head { fill: var(--pin); stroke: #fff; stroke-width: 1.5px }
+.pin-shine { fill: #fff; opacity: 0.7 }
