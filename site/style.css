@@ -30,22 +30,19 @@ html, body { background: var(--desk) }
 }
 
 .board {
+  --line: #ffffff10;
   display: flex;
   flex-direction: column;
   overflow: hidden;
   border-radius: 18px;
   color: #eef7f1;
-  background: var(--mat);
-  box-shadow: 0 10px 24px -12px #0008;
-}
-
-.mat {
-  --line: #ffffff12;
-  flex: 1;
-  width: 100%;
-  max-height: max(18rem, 100dvh - 19rem);
   background:
     radial-gradient(closest-side, #ffffff14, transparent),
     linear-gradient(var(--line) 1px, transparent 0) center / 32px 32px,
-    linear-gradient(90deg, var(--line) 1px, transparent 0) center / 32px 32px;
+    linear-gradient(90deg, var(--line) 1px, transparent 0) center / 32px 32px,
+    var(--mat);
+  box-shadow: 0 10px 24px -12px #0008;
 }
+
+.caption { padding: 0.9rem 1rem 0; font: 1.15rem/1.25 var(--font-heading); text-align: center }
+.mat { flex: 1; width: 100%; max-height: max(18rem, 100dvh - 20rem) }

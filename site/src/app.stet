@@ -12,7 +12,7 @@ view Page() {
       </hgroup>
     </header>
     <main class="desk">
-      <section class="board"><Mat/></section>
+      <Mat/>
     </main>
   </div>
 }

@@ -1,12 +1,25 @@
 // The round that's being played.
-import ./puzzle { Level, deal }
+import router
+import ./puzzle { Puzzle, deal, from_code }
 import ./round { Round }
 import ./steps { instant_at, ticks_per_step }
 
 const step_milliseconds = 1400.0
 
-pub var round = Round(deal(:drake, Random.below(1_000_000)))
+pub var round = Round(first_puzzle())
 pub live instant = instant_at(@round.puzzle.fold_count(), @round.clock)
+
+fn first_puzzle() -> Puzzle {
+  from_code(router.query("strip") else "") else deal(:hatchling, Random.below(1_000_000))
+}
+
+pub fn replay() { @round.play(0, @round.limit()) }
+
+pub fn replay_step(index: Size) {
+  @round.play(index * ticks_per_step, (index + 1) * ticks_per_step)
+}
+
+pub fn seek(clock: Int) { @round.play(clock, clock) }
 
 task move_paper {
   run while @round.is_moving()

@@ -1,13 +1,29 @@
 import ./game
 import ./paper { Paper, Pin }
 import ./scene { scene_at }
+import ./scissors { Scissors }
+import ./timeline { Timeline }
+import ./words
 
 // The cutting mat, where the real strip is folded and opened.
 pub view Mat() {
-  live scene = scene_at(game.round.puzzle.strip, game.instant)
+  live puzzle = game.round.puzzle
+  live scene = scene_at(@puzzle.strip, game.instant)
 
-  <svg class="mat" viewBox="0 0 640 520" role="img" aria-label="The paper strip, seen from above">
-    <Paper wall={@scene.wall}/>
-    <Pin at={@scene.track.along(0, 0.0)}/>
-  </svg>
+  <section id="mat" class="board" aria-label="The real strip">
+    <p class="caption" aria-live="polite">{words.caption(@puzzle, game.instant)}</p>
+    <svg class="mat" viewBox="0 0 640 520" role="img" aria-label="The paper strip, seen from above">
+      <Paper wall={@scene.wall}/>
+      <Pin at={@scene.track.along(0, 0.0)}/>
+      if game.instant.step == :snip and game.instant.progress < 1.0 {
+        targets = @puzzle.strip.notches.map(segment => @scene.track.middle(segment))
+        <Scissors
+          targets={targets}
+          comes_from_left={2 * @puzzle.snip.skipped < @scene.track.segment_count()}
+          progress={game.instant.progress}
+        />
+      }
+    </svg>
+    <Timeline/>
+  </section>
 }

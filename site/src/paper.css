@@ -9,7 +9,7 @@
 
 .face.front { --side: var(--paper) }
 .edge { stroke: #fffdf6; stroke-width: 2px }
-.notch { stroke: var(--notch); stroke-width: 3px; fill: var(--notch); fill-opacity: 0.8 }
+.notch { stroke: var(--notch); stroke-width: 3px; fill: #082019; filter: drop-shadow(0 0 1.5px #000) }
 
 .pin-shadow { fill: #02140f; opacity: 0.35 }
 .pin-head { fill: var(--pin); stroke: #fff; stroke-width: 1.5px }

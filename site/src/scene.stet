@@ -60,5 +60,5 @@ fn scene_between(from: [Bend], to: [Bend], share: F64, notches: [Size]) -> Scene
 // Tightly packed layers are drawn lower, so that they don't hide each other's notches.
 fn wall_height(bends: [Bend], camera: Camera) -> F64 {
   tightest = bends.map(bend => bend.radius).min() else 1.0
-  (2.7 * tightest * camera.scale).clamp(12.0, 26.0)
+  (2.4 * tightest * camera.scale).clamp(11.0, 28.0)
 }

@@ -35,7 +35,7 @@ pub fn Wall.new(track: Track, notched: [Size], height: F64) -> Wall {
 
 fn notch_in(track: Track, segment: Size, height: F64) -> Notch {
   length = track.along(segment, 0.0).distance_to(track.along(segment, 1.0))
-  reach = min(0.3, 0.6 * height / length)
+  reach = min(0.3, (6.0 + 0.45 * height) / length)
   (from, to) = (track.along(segment, 0.5 - reach), track.along(segment, 0.5 + reach))
   Notch { segment, from, to, shade: shade_of(direction(from, to)) }
 }

@@ -1,0 +1,65 @@
+import test_tabs { css, open_tab, wait }
+
+with test_tabs
+
+// This strip is folded right, left and right, and its three right-hand layers are clipped.
+const address = "/?strip=whelp-2"
+
+test "the folds and the snip play by themselves, and the packet stays closed" {
+  tab = open_tab(address)
+  expect tab.texts(css(".caption")) == ["Fold 1 swings right, making 2 layers."]
+  wait(2s)
+  expect tab.texts(css(".caption")) == ["Fold 2 swings left, making 4 layers."]
+  wait(1500ms)
+  expect tab.texts(css(".caption")) == ["Fold 3 swings right, making 8 layers."]
+  wait(1s)
+  expect tab.count(css(".scissors")) == 1 and tab.count(css(".notch")) == 0
+  wait(1m)
+  expect tab.texts(css(".caption")) == ["The scissors clip 3 of the 8 layers, on the right."]
+  expect tab.count(css(".scissors")) == 0 and tab.count(css(".notch")) == 3
+  expect tab.texts(css(".step small")) == ["right", "left", "right", "snip", "open", "open", "open"]
+}
+
+test "the caption says which layers are clipped" {
+  for (code, layers) in [
+    ("whelp-4", "3 of the 8 layers, on the left"),
+    ("wyvern-1", "layers 2 to 4 of 16, counted from the left"),
+  ] {
+    tab = open_tab("/?strip={code}")
+    tab.click("Snip")
+    wait(2s)
+    expect tab.texts(css(".caption")) == ["The scissors clip {layers}."]
+    tab.close()
+  }
+}
+
+test "a step's button plays just that step, and Replay plays them all" {
+  tab = open_tab(address)
+  tab.click("Fold 2 left")
+  wait(10s)
+  expect tab.value("Move the paper") == "2000"
+  expect tab.attribute("Fold 2 left", "aria-current") == "step"
+  tab.click("Replay")
+  wait(100ms)
+  expect tab.attribute("Fold 1 right", "aria-current") == "step"
+  wait(10s)
+  expect tab.value("Move the paper") == "4000"
+}
+
+test "neither the buttons nor the slider can open the packet early" {
+  tab = open_tab(address)
+  expect tab.is_disabled("Open fold 3") and not tab.is_disabled("Snip")
+  for _ in 0..2 {
+    tab.type("Move the paper", "6500")
+    expect tab.value("Move the paper") == "4000"
+  }
+
+  tab.type("Move the paper", "1500")
+  wait(5s)
+  expect tab.value("Move the paper") == "1500" and tab.count(css(".notch")) == 0
+}
+
+test "a link that names no strip gets an easy one" {
+  tab = open_tab("/?strip=kitten-x")
+  expect tab.count(css(".step")) == 5
+}

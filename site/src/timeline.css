@@ -1,0 +1,42 @@
+.timeline {
+  display: grid;
+  grid-template-columns: auto minmax(0, 1fr);
+  gap: 0.2rem 0.6rem;
+  padding: 0.7rem 0.8rem 0.5rem;
+  background: #0003;
+}
+
+.steps { display: flex; gap: 3px }
+
+button {
+  display: grid;
+  place-items: center;
+  align-content: center;
+  gap: 1px;
+  min-width: 0;
+  height: 2.8rem;
+  padding: 0;
+  border-radius: 8px;
+  color: inherit;
+  background: #ffffff1c;
+  line-height: 1.15;
+}
+
+button:hover:enabled { background: #ffffff38 }
+button:disabled { opacity: 0.45 }
+button:focus-visible, input:focus-visible { outline: 2px solid var(--notch); outline-offset: 1px }
+
+.replay { width: 2.8rem; border-radius: 50% }
+.step { flex: 1 1 0; font-size: 0.9rem }
+.step span { display: flex; align-items: center; gap: 2px; height: 1.2rem; font-weight: 600 }
+.step small { color: inherit; font-size: 0.72rem }
+button.step[aria-current="step"] { color: #10332b; background: #f7ecd4; opacity: 1 }
+
+input { --primary: var(--paper); grid-column: 2; width: 100%; margin: 0 }
+
+@media (max-width: 30rem) {
+  .timeline { column-gap: 0.3rem; padding-inline: 0.4rem }
+  .replay { width: 2.2rem }
+  .step { font-size: 0.72rem }
+  .step small { font-size: 0.6rem }
+}

@@ -1,0 +1,34 @@
+// The sentences that describe a puzzle. People count folds and layers from 1.
+import ./folding { segment_count }
+import ./puzzle { Puzzle }
+import ./steps { Instant, Step }
+
+pub fn step_name(puzzle: Puzzle, step: Step) -> Text {
+  match step {
+    :fold(fold) => "Fold {fold + 1} {puzzle.strip.folds[fold].name}"
+    :snip => "Snip"
+    :open(fold) => "Open fold {fold + 1}"
+  }
+}
+
+pub fn caption(puzzle: Puzzle, instant: Instant) -> Text {
+  match instant.step {
+    :fold(fold) => {
+      "Fold {fold + 1} swings {puzzle.strip.folds[fold].name}, making {segment_count(fold + 1)} layers."
+    }
+    :snip => "The scissors clip {clipped_layers(puzzle)}."
+    :open(fold) => {
+      arms = segment_count(puzzle.fold_count() - fold)
+      if fold == 0 { return "Fold 1 opens, and all {arms} segments are out." }
+      "Fold {fold + 1} opens, making {arms} arms of {segment_count(fold)} layers."
+    }
+  }
+}
+
+fn clipped_layers(puzzle: Puzzle) -> Text {
+  (skipped, layers) = (puzzle.snip.skipped, puzzle.snip.layers)
+  total = segment_count(puzzle.fold_count())
+  if skipped == 0 { return "{layers} of the {total} layers, on the left" }
+  if skipped + layers == total { return "{layers} of the {total} layers, on the right" }
+  "layers {skipped + 1} to {skipped + layers} of {total}, counted from the left"
+}
