@@ -7,6 +7,7 @@
   --radius: 10px;
 
   --desk: light-dark(#f3ecdf, #191714);
+  --ink: light-dark(#2c3542, #e9e3d6);
   --mat: #16483d;
   --paper: #ff6f52;
   --notch: #ffd52e;
@@ -46,3 +47,53 @@ html, body { background: var(--desk) }
 
 .caption { padding: 0.9rem 1rem 0; font: 1.15rem/1.25 var(--font-heading); text-align: center }
 .mat { flex: 1; width: 100%; max-height: max(18rem, 100dvh - 20rem) }
+
+.notebook {
+  display: flex;
+  flex-direction: column;
+  gap: 0.7rem;
+  padding: 1rem clamp(0.7rem, 2vw, 1.2rem);
+  border: 1px solid var(--border);
+  border-radius: 18px;
+  background: var(--card);
+  box-shadow: 0 10px 24px -16px #0006;
+}
+
+.notebook > footer { display: flex; align-items: center; justify-content: space-between; gap: 1rem }
+
+.task {
+  display: flex;
+  align-items: center;
+  gap: 0.5rem;
+  margin: 0;
+  padding: 0;
+  font: 600 1.15rem/1.25 var(--font-heading);
+}
+
+.task b {
+  display: grid;
+  flex: none;
+  place-items: center;
+  width: 1.5rem;
+  height: 1.5rem;
+  border-radius: 50%;
+  color: var(--card);
+  background: var(--ink);
+  font: 700 0.85rem var(--font-sans);
+}
+
+/* A sketch fills whatever room the pad has, and never makes it grow. */
+.pad {
+  position: relative;
+  display: grid;
+  flex: 1;
+  place-items: center;
+  min-height: 19rem;
+  padding: 2rem;
+  border-radius: 12px;
+  background: radial-gradient(var(--border) 1px, transparent 1.4px) center / 16px 16px, color-mix(in oklab, var(--desk) 40%, transparent);
+  text-align: center;
+}
+
+.sketch { position: absolute; inset: 0; width: 100%; height: 100% }
+.sketch .line { fill: none; stroke: var(--ink); stroke-width: 4px; stroke-linecap: round; stroke-linejoin: round }

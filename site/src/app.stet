@@ -1,5 +1,6 @@
 import site
 import ./mat { Mat }
+import ./notebook { Notebook }
 
 const config = site.Config { base: "./" }
 
@@ -13,6 +14,7 @@ view Page() {
     </header>
     <main class="desk">
       <Mat/>
+      <Notebook/>
     </main>
   </div>
 }

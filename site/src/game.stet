@@ -13,6 +13,9 @@ fn first_puzzle() -> Puzzle {
   from_code(router.query("strip") else "") else deal(:hatchling, Random.below(1_000_000))
 }
 
+pub fn choose(choice: Size) { @round.choose(choice) }
+pub fn toggle_mark(segment: Size) { @round.toggle_mark(segment) }
+
 pub fn replay() { @round.play(0, @round.limit()) }
 
 pub fn replay_step(index: Size) {

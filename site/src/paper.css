@@ -11,6 +11,6 @@
 .edge { stroke: #fffdf6; stroke-width: 2px }
 .notch { stroke: var(--notch); stroke-width: 3px; fill: #082019; filter: drop-shadow(0 0 1.5px #000) }
 
-.pin-shadow { fill: #02140f; opacity: 0.35 }
+.pin-shadow { fill: #02140f; opacity: 0.22 }
 .pin-head { fill: var(--pin); stroke: #fff; stroke-width: 1.5px }
 .pin-shine { fill: #fff; opacity: 0.7 }

@@ -17,8 +17,8 @@ fn signed(turn: Turn, angle: F64) -> F64 {
 }
 
 // The whole strip, with every crease bent by the same angle.
-pub fn opened_pose(folds: [Turn], angle: F64 = pi / 2.0) -> List<Bend> {
-  creases(folds).map(turn => Bend { angle: signed(turn, angle), radius: corner_radius })
+pub fn opened_pose(folds: [Turn], radius: F64, angle: F64 = pi / 2.0) -> List<Bend> {
+  creases(folds).map(turn => Bend { angle: signed(turn, angle), radius })
 }
 
 // The strip after its first `made` folds.

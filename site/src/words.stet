@@ -1,5 +1,5 @@
 // The sentences that describe a puzzle. People count folds and layers from 1.
-import ./folding { segment_count }
+import ./folding { Turn, creases, segment_count }
 import ./puzzle { Puzzle }
 import ./steps { Instant, Step }
 
@@ -31,4 +31,11 @@ fn clipped_layers(puzzle: Puzzle) -> Text {
   if skipped == 0 { return "{layers} of the {total} layers, on the left" }
   if skipped + layers == total { return "{layers} of the {total} layers, on the right" }
   "layers {skipped + 1} to {skipped + layers} of {total}, counted from the left"
+}
+
+pub fn letter(choice: Size) -> Text { "ABCD"[choice..choice + 1] }
+
+// A shape, for someone who can't see it.
+pub fn route(folds: [Turn]) -> Text {
+  "From the pin, it turns {creases(folds).map(turn => turn.name).join(", ")}."
 }

@@ -1,0 +1,72 @@
+import test_tabs { BrowserTab, css, open_tab }
+
+with test_tabs
+
+// This strip is folded right, left and right. It opens to shape D, with notches in segments 2, 3
+// and 6.
+const address = "/?strip=whelp-2"
+
+fn marked(tab: BrowserTab) -> List<Int> {
+  [1, 2, 3, 4, 5, 6, 7, 8].filter(
+    segment => tab.attribute("Segment {segment}", "aria-checked") == "true"
+  )
+}
+
+// Reads a drawn line back as the compass directions of its long, straight parts.
+fn compass(path: Str) -> Text {
+  points = path[1..].split(' ').list().map(pair => {
+    (x, y) = pair.cut(',')
+    (x.to_float() else panic("no x"), (y else "").to_float() else panic("no y"))
+  })
+
+  var letters = ""
+  for i in 1..points.size {
+    (dx, dy) = (points[i].0 - points[i - 1].0, points[i].1 - points[i - 1].1)
+    if dx.abs() > 25.0 {
+      letters.add(if dx > 0.0 { "E" } else { "W" })
+    }
+
+    if dy.abs() > 25.0 {
+      letters.add(if dy > 0.0 { "S" } else { "N" })
+    }
+  }
+
+  letters
+}
+
+test "each card draws its own shape, and the chosen one is drawn to mark" {
+  tab = open_tab(address)
+  expect tab.count(css(".sketch")) == 0
+  for (letter, place, route) in [
+    ("A", 1, "NESESWSE"), ("B", 2, "NWNESENE"), ("C", 3, "NWSWNWNE"), ("D", 4, "NENWNESE"),
+  ] {
+    expect compass(
+      tab.attribute(css(".cards label:nth-child({place}) path:first-child"), "d") else ""
+    ) == route
+    tab.click("Shape {letter}")
+    expect compass(tab.attribute(css(".sketch .line"), "d") else "") == route
+  }
+
+  expect tab.attribute("Shape D", "aria-description")
+    == "From the pin, it turns right, left, left, right, right, right, left."
+}
+
+test "marks are counted down, taken back, moved, and kept when the shape changes" {
+  tab = open_tab(address)
+  tab.click("Shape A")
+  expect tab.is_visible("Mark 3 segments.")
+  for segment in [1, 4, 4, 8] { tab.click("Segment {segment}") }
+  expect marked(tab) == [1, 8] and tab.is_visible("Mark 1 more segment.")
+  for segment in [5, 2] { tab.click("Segment {segment}") }
+  expect marked(tab) == [2, 5, 8] and tab.is_visible("Ready when you are.")
+  tab.click("Shape C")
+  expect marked(tab) == [2, 5, 8] and tab.is_checked("Shape C") and not tab.is_checked("Shape A")
+}
+
+test "the arrow keys walk along the strip, and Space and Enter mark it" {
+  tab = open_tab(address)
+  tab.click("Shape D")
+  tab.focus("Segment 1")
+  for key in ["left", "right", "space", "down", "enter", "end", "right", "space"] { tab.press(key) }
+  expect marked(tab) == [2, 3, 8] and tab.is_focused("Segment 8")
+}

@@ -1,0 +1,31 @@
+// A flat drawing of an opened strip, such as someone might make in a notebook.
+import ./folding { Turn }
+import ./geometry { Camera, Point }
+import ./pose { opened_pose }
+import ./track { Track }
+
+const segment_length = 32.0
+const corner_radius = 0.42
+const margin = 24.0
+
+// The distance from one line of the shape's grid to the next.
+pub const pitch = segment_length * (1.0 + 2.0 * corner_radius)
+
+// The track is centered on the origin.
+pub data Sketch { track: Track, width: F64, height: F64 }
+
+// A small shape gets more margin, so that it isn't blown up to fill its box.
+pub fn Sketch.new(folds: [Turn], least_size: F64) -> Sketch {
+  line = Track(opened_pose(folds, corner_radius), sharpest: 0.3)
+  origin = Point { x: 0.0, y: 0.0 }
+  track =
+    line.seen_by(Camera { scale: segment_length, subject: line.bounds().center(), frame: origin })
+  corner = track.bounds().high
+  Sketch {
+    track,
+    width: max(2.0 * (corner.x + margin), least_size),
+    height: max(2.0 * (corner.y + margin), least_size),
+  }
+}
+
+pub fn Sketch.view_box(self) -> Text { "{-@width / 2.0} {-@height / 2.0} {@width} {@height}" }
