@@ -8,6 +8,7 @@
 
   --desk: light-dark(#f3ecdf, #191714);
   --ink: light-dark(#2c3542, #e9e3d6);
+  --fault: light-dark(#c0264e, #ff8fa8);
   --mat: #16483d;
   --paper: #ff6f52;
   --notch: #ffd52e;
@@ -31,6 +32,7 @@ html, body { background: var(--desk) }
 }
 
 .board {
+  --fault: #ffb3c6;
   --line: #ffffff10;
   display: flex;
   flex-direction: column;
@@ -55,6 +57,7 @@ html, body { background: var(--desk) }
   padding: 1rem clamp(0.7rem, 2vw, 1.2rem);
   border: 1px solid var(--border);
   border-radius: 18px;
+  outline: none;
   background: var(--card);
   box-shadow: 0 10px 24px -16px #0006;
 }
@@ -97,3 +100,9 @@ html, body { background: var(--desk) }
 
 .sketch { position: absolute; inset: 0; width: 100%; height: 100% }
 .sketch .line { fill: none; stroke: var(--ink); stroke-width: 4px; stroke-linecap: round; stroke-linejoin: round }
+
+.ring { fill: var(--fault); fill-opacity: 0.12; stroke: var(--fault); stroke-width: 3px; stroke-dasharray: 7 5; animation: appear 0.4s }
+
+@keyframes appear {
+  from { opacity: 0 }
+}

@@ -8,9 +8,42 @@ const step_milliseconds = 1400.0
 
 pub var round = Round(first_puzzle())
 pub live instant = instant_at(@round.puzzle.fold_count(), @round.clock)
+pub live shown_contradiction = if @round.is_at_stop() { @round.contradiction } else { none }
 
 fn first_puzzle() -> Puzzle {
-  from_code(router.query("strip") else "") else deal(:hatchling, Random.below(1_000_000))
+  from_code(router.query("strip") else "") else deal(:hatchling, random_seed())
+}
+
+fn random_seed() -> Size { Random.below(1_000_000) }
+
+// An easy level has few strips, so this takes care not to deal the same one twice running.
+pub fn next_strip() {
+  var next = deal(@round.puzzle.level, random_seed())
+  while next.strip == @round.puzzle.strip { next = deal(next.level, random_seed()) }
+  @round = Round(next)
+  look_at_mat()
+}
+
+// The button that was pressed is about to go, so the focus needs somewhere else to be. On a phone,
+// the mat may also have been scrolled out of sight.
+fn look_at_mat() {
+  Window.focus("notebook")
+  Window.scroll_into_view("mat")
+}
+
+pub fn unfold() {
+  @round.unfold()
+  look_at_mat()
+}
+
+pub fn retry() {
+  @round.retry()
+  look_at_mat()
+}
+
+pub fn show_answer() {
+  @round.show_answer()
+  look_at_mat()
 }
 
 pub fn choose(choice: Size) { @round.choose(choice) }

@@ -31,14 +31,14 @@ pub view Marking(folds: List<Turn>) {
     on.keydown={walk(event)}
   >
     <path class="line" d={path_through(@sketch.track.points)}/>
-    <Pin at={@sketch.track.along(0, 0.0)}/>
+    <Pin at={@sketch.pin()}/>
     for segment in 0..@count {
       <g
         id="segment-{segment}"
         class="segment"
         role="checkbox"
         aria-label="Segment {segment + 1}"
-        aria-checked={game.round.marks.has(segment)}
+        aria-checked={game.round.marks.has(Size(segment))}
         tabindex={if segment == @current { 0 } else { -1 }}
         transform="translate({@sketch.track.middle(segment).svg()})"
         on.focus={@current = segment}

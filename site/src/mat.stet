@@ -1,5 +1,6 @@
 import ./game
 import ./paper { Paper, Pin }
+import ./ring { Ring }
 import ./scene { scene_at }
 import ./scissors { Scissors }
 import ./timeline { Timeline }
@@ -15,6 +16,14 @@ pub view Mat() {
     <svg class="mat" viewBox="0 0 640 520" role="img" aria-label="The paper strip, seen from above">
       <Paper wall={@scene.wall}/>
       <Pin at={@scene.track.along(0, 0.0)}/>
+      if game.shown_contradiction is some(contradiction) {
+        <Ring
+          track={@scene.track}
+          segments={@scene.track.segment_count()}
+          contradiction={contradiction}
+          padding={32.0}
+        />
+      }
       if game.instant.step == :snip and game.instant.progress < 1.0 {
         targets = @puzzle.strip.notches.map(segment => @scene.track.middle(segment))
         <Scissors

@@ -1,12 +1,10 @@
-import test_tabs { css, open_tab, wait }
+import test_tabs { css, wait }
+import ./player { open_game, whelp }
 
 with test_tabs
 
-// This strip is folded right, left and right, and its three right-hand layers are clipped.
-const address = "/?strip=whelp-2"
-
 test "the folds and the snip play by themselves, and the packet stays closed" {
-  tab = open_tab(address)
+  tab = open_game(whelp)
   expect tab.texts(css(".caption")) == ["Fold 1 swings right, making 2 layers."]
   wait(2s)
   expect tab.texts(css(".caption")) == ["Fold 2 swings left, making 4 layers."]
@@ -25,7 +23,7 @@ test "the caption says which layers are clipped" {
     ("whelp-4", "3 of the 8 layers, on the left"),
     ("wyvern-1", "layers 2 to 4 of 16, counted from the left"),
   ] {
-    tab = open_tab("/?strip={code}")
+    tab = open_game("/?strip={code}")
     tab.click("Snip")
     wait(2s)
     expect tab.texts(css(".caption")) == ["The scissors clip {layers}."]
@@ -34,7 +32,7 @@ test "the caption says which layers are clipped" {
 }
 
 test "a step's button plays just that step, and Replay plays them all" {
-  tab = open_tab(address)
+  tab = open_game(whelp)
   tab.click("Fold 2 left")
   wait(10s)
   expect tab.value("Move the paper") == "2000"
@@ -47,7 +45,7 @@ test "a step's button plays just that step, and Replay plays them all" {
 }
 
 test "neither the buttons nor the slider can open the packet early" {
-  tab = open_tab(address)
+  tab = open_game(whelp)
   expect tab.is_disabled("Open fold 3") and not tab.is_disabled("Snip")
   for _ in 0..2 {
     tab.type("Move the paper", "6500")
@@ -60,6 +58,6 @@ test "neither the buttons nor the slider can open the packet early" {
 }
 
 test "a link that names no strip gets an easy one" {
-  tab = open_tab("/?strip=kitten-x")
+  tab = open_game("/?strip=kitten-x")
   expect tab.count(css(".step")) == 5
 }

@@ -1,11 +1,19 @@
 import ./cards { Cards }
+import ./comparison { Comparison }
 import ./game
 import ./marking { Marking }
+import ./verdict { Verdict }
 
 // The player's side of the desk, where a prediction is made.
 pub view Notebook() {
-  <section class="notebook" aria-label="Your prediction">
-    <Predicting/>
+  <section id="notebook" class="notebook" aria-label="Your prediction" tabindex="-1">
+    if game.round.phase == :predicting {
+      <Predicting/>
+    } else if game.round.prediction() is some(guess) {
+      <Verdict guess={guess}/>
+      <h2 class="task">"Your prediction, at the same stage"</h2>
+      <div class="pad"><Comparison guess={guess} opened={game.round.opened()}/></div>
+    }
   </section>
 }
 
@@ -30,6 +38,9 @@ view Predicting() {
   </div>
   <footer>
     <p class="muted" role="status">{next_move()}</p>
+    <button class="primary" disabled={not game.round.can_unfold()} on.click={game.unfold()}>
+      "Unfold it"
+    </button>
   </footer>
 }
 

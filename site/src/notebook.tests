@@ -1,10 +1,7 @@
-import test_tabs { BrowserTab, css, open_tab }
+import test_tabs { BrowserTab, css }
+import ./player { open_game, whelp }
 
 with test_tabs
-
-// This strip is folded right, left and right. It opens to shape D, with notches in segments 2, 3
-// and 6.
-const address = "/?strip=whelp-2"
 
 fn marked(tab: BrowserTab) -> List<Int> {
   [1, 2, 3, 4, 5, 6, 7, 8].filter(
@@ -35,7 +32,7 @@ fn compass(path: Str) -> Text {
 }
 
 test "each card draws its own shape, and the chosen one is drawn to mark" {
-  tab = open_tab(address)
+  tab = open_game(whelp)
   expect tab.count(css(".sketch")) == 0
   for (letter, place, route) in [
     ("A", 1, "NESESWSE"), ("B", 2, "NWNESENE"), ("C", 3, "NWSWNWNE"), ("D", 4, "NENWNESE"),
@@ -52,7 +49,7 @@ test "each card draws its own shape, and the chosen one is drawn to mark" {
 }
 
 test "marks are counted down, taken back, moved, and kept when the shape changes" {
-  tab = open_tab(address)
+  tab = open_game(whelp)
   tab.click("Shape A")
   expect tab.is_visible("Mark 3 segments.")
   for segment in [1, 4, 4, 8] { tab.click("Segment {segment}") }
@@ -64,7 +61,7 @@ test "marks are counted down, taken back, moved, and kept when the shape changes
 }
 
 test "the arrow keys walk along the strip, and Space and Enter mark it" {
-  tab = open_tab(address)
+  tab = open_game(whelp)
   tab.click("Shape D")
   tab.focus("Segment 1")
   for key in ["left", "right", "space", "down", "enter", "end", "right", "space"] { tab.press(key) }

@@ -62,6 +62,11 @@ fn deal_choices(folds: [Turn], edit rng: Rng) -> List<Choice> {
 
 pub fn Puzzle.fold_count(self) -> FoldCount { @strip.folds.size }
 
+// The right answer's place among the choices.
+pub fn Puzzle.answer(self) -> Size {
+  @choices.find_where(choice => choice.mistake is none) else panic("one choice is right")
+}
+
 // The puzzle's name in a link, such as "drake-4071".
 pub fn Puzzle.code(self) -> Text { "{@level.name}-{@seed}" }
 

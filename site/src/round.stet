@@ -58,6 +58,13 @@ pub fn Round.can_unfold(self) -> Bool {
   @phase == :predicting and @choice is not none and @marks_left() == 0
 }
 
+// How many folds have finished opening.
+pub fn Round.opened(self) -> FoldCount {
+  max(@clock - opened_at(@puzzle.fold_count(), 0), 0) / ticks_per_step
+}
+
+pub fn Round.is_at_stop(self) -> Bool { @clock == stop_for(@puzzle, @contradiction) }
+
 // The latest time that the player may see.
 pub fn Round.limit(self) -> Int {
   match @phase {
@@ -107,7 +114,7 @@ pub fn Round.play(edit self, from: Size, to: Size) {
   @goal = goal
 }
 
-pub fn Round.reveal(edit self) {
+pub fn Round.show_answer(edit self) {
   if @phase != :judged or @is_solved() { return }
   @phase = :revealed
   @goal = stop_for(@puzzle, none)

@@ -31,7 +31,7 @@ test "a wrong one stops at its fold, until the rest is asked for" {
   expect round.phase == :judged and not round.is_solved() and round.clock == 6000
   round.play(forever, forever)
   expect round.clock == 6000
-  round.reveal()
+  round.show_answer()
   round.advance(forever)
   expect round.clock == 7000 and not round.is_solved()
 }
@@ -57,7 +57,7 @@ test "a mark is taken back by pressing it again, and an extra one moves the olde
   expect round.marks == [6] and round.marks_left() == 1
 }
 
-type Move = choose(u8) | mark(u8) | unfold | advance(u16) | play(u16, u16) | reveal | retry
+type Move = choose(u8) | mark(u8) | unfold | advance(u16) | play(u16, u16) | show_answer | retry
 
 test "no moves change a prediction that's being judged" (
   level: Level,
@@ -73,7 +73,7 @@ test "no moves change a prediction that's being judged" (
       :unfold => round.unfold()
       :advance(ticks) => round.advance(ticks)
       :play(from, to) => round.play(from, to)
-      :reveal => round.reveal()
+      :show_answer => round.show_answer()
       :retry => round.retry()
     }
 

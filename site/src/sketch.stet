@@ -6,7 +6,7 @@ import ./track { Track }
 
 const segment_length = 32.0
 const corner_radius = 0.42
-const margin = 24.0
+const margin = 26.0
 
 // The distance from one line of the shape's grid to the next.
 pub const pitch = segment_length * (1.0 + 2.0 * corner_radius)
@@ -29,3 +29,6 @@ pub fn Sketch.new(folds: [Turn], least_size: F64) -> Sketch {
 }
 
 pub fn Sketch.view_box(self) -> Text { "{-@width / 2.0} {-@height / 2.0} {@width} {@height}" }
+
+// The pin stands a little back from the strip's end, to leave room for a mark on the first segment.
+pub fn Sketch.pin(self) -> Point { @track.along(0, -0.18) }

@@ -1,0 +1,50 @@
+import ./folding { FoldCount }
+import ./game
+import ./geometry { path_through }
+import ./paper { Pin }
+import ./ring { Ring }
+import ./sketch { Sketch }
+import ./stages { Strip }
+
+// The prediction at the stage that the real strip has reached. The arms that should be out are
+// inked in, and each shows how many of the marks would be folded into it.
+pub view Comparison(guess: Strip, opened: FoldCount) {
+  live sketch = Sketch(guess.folds, 230.0)
+  live counts = guess.stage(opened).notch_counts
+
+  <svg
+    class="sketch"
+    viewBox={@sketch.view_box()}
+    role="img"
+    aria-label="Your prediction at this stage"
+  >
+    <g class="to-come">
+      <path class="line" d={path_through(@sketch.track.points)}/>
+      for mark in guess.notches {
+        <circle r="6" transform="translate({@sketch.track.middle(mark).svg()})"/>
+      }
+    </g>
+    <path class="line inked" d={path_through(@sketch.track.stretch(0, @counts.size - 1))}/>
+    <Pin at={@sketch.pin()}/>
+    if game.shown_contradiction is some(contradiction) {
+      <Ring
+        track={@sketch.track}
+        segments={@counts.size}
+        contradiction={contradiction}
+        padding={19.0}
+      />
+    }
+    for arm, count in @counts key arm {
+      if count > 0 {
+        <g
+          class="count"
+          data-arm={arm + 1}
+          transform="translate({@sketch.track.middle(arm).svg()})"
+        >
+          <circle r="11"/>
+          <text dy="0.35em">{count}</text>
+        </g>
+      }
+    }
+  </svg>
+}

@@ -1,0 +1,25 @@
+// What page tests do in a player's place.
+import test_tabs { BrowserTab, css, open_tab, wait }
+
+// This strip is folded right, left and right. It opens to shape D, with notches in segments 2, 3
+// and 6. Shape A has fold 2 reversed, B has folds 2 and 3 swapped, and C has fold 3 reversed.
+pub const whelp = "/?strip=whelp-2"
+
+// Few frames make for quick tests.
+pub fn open_game(address: Str) -> BrowserTab {
+  tab = open_tab(address)
+  tab.set_frame_rate(5)
+  tab
+}
+
+pub fn predict(tab: BrowserTab, shape: Str, segments: [Int]) {
+  tab.click("Shape {shape}")
+  for segment in segments { tab.click("Segment {segment}") }
+}
+
+pub fn unfold(tab: BrowserTab) {
+  tab.click("Unfold it")
+  wait(10s)
+}
+
+pub fn verdict(tab: BrowserTab) -> List<Text> { tab.texts(css(".verdict h2, .verdict p")) }

@@ -1,0 +1,54 @@
+// The sentences that say why the unfolding stopped.
+import ./choices { Mistake }
+import ./folding { Turn }
+import ./stages { Contradiction, Strip }
+
+// The number, counted from 1, of the fold that had just opened.
+pub fn stopping_fold(real: Strip, found: Contradiction) -> Int {
+  real.folds.size - found.opened + 1
+}
+
+pub fn what_went_wrong(real: Strip, guess: Strip, found: Contradiction) -> Text {
+  (seen, predicted) = (real.stage(found.opened), guess.stage(found.opened))
+  match found.fault {
+    :turn(crease) => {
+      "Coming from the pin, the strip turns {seen.turns[crease].name} at the circled corner. "
+        + "Your shape turns {predicted.turns[crease].name}."
+    }
+    :notches(arm) if found.opened == real.folds.size => {
+      if seen.notch_counts[arm] > 0 {
+        "Your shape is right, but the circled segment has a notch that you didn't mark."
+      } else {
+        "Your shape is right, but you marked the circled segment, and it has no notch."
+      }
+    }
+    :notches(arm) => {
+      "The shape holds so far, but the circled arm has {notches(seen.notch_counts[arm])}. "
+        + "Folded back up, your marks put {notches(predicted.notch_counts[arm])} there."
+    }
+  }
+}
+
+fn notches(count: Size) -> Text {
+  if count == 0 { "no notches" } else { count.with_noun("notch", "notches") }
+}
+
+pub fn where_notches_land(real: Strip) -> Text {
+  var numbers = real.notches.sorted().map(segment => "{segment + 1}")
+  last = numbers.pop() else return "There are no notches."
+  if numbers.is_empty() {
+    return "Counting from the pin, the notch is in segment {last}."
+  }
+
+  "Counting from the pin, the notches are in segments {numbers.join(", ")} and {last}."
+}
+
+// This finishes a sentence such as "Shape B is what you'd get if".
+pub fn supposition(folds: [Turn], mistake: Mistake) -> Text {
+  match mistake {
+    :reversed(fold) => "fold {fold + 1} had gone {folds[fold].opposite().name}"
+    :swapped(fold) => "folds {fold + 1} and {fold + 2} had changed places"
+    :backward => "the folds had been made in the opposite order"
+    :mirrored => "every fold had gone the other way"
+  }
+}

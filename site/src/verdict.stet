@@ -1,0 +1,84 @@
+import icons { Icon }
+import ./folding { segment_count }
+import ./game
+import ./reasons
+import ./stages { Contradiction, Strip }
+import ./words
+
+// How the prediction is faring, and what can be done next.
+pub view Verdict(guess: Strip) {
+  live is_over = game.round.phase != :unfolding
+
+  <div
+    class="verdict"
+    class.solved={game.round.is_solved()}
+    class.stopped={game.round.phase == :judged and not game.round.is_solved()}
+  >
+    <div role="status">
+      if not @is_over {
+        <h2>"Unfolding…"</h2>
+        <p>
+          "The last fold opens first. The strip will stop if it parts ways with your prediction."
+        </p>
+      } else if game.round.phase == :revealed {
+        <Revealed/>
+      } else if game.round.contradiction is some(found) {
+        <Stopped guess={guess} found={found}/>
+      } else {
+        <Solved/>
+      }
+    </div>
+    if @is_over { <Actions/> }
+  </div>
+}
+
+view Solved() {
+  segments = segment_count(game.round.puzzle.fold_count())
+  notches = game.round.puzzle.snip.layers.with_noun("notch", "notches")
+
+  <h2>
+    <Icon name={icons.circle_check}/>
+    if game.round.is_first_try { "You saw it coming" } else { "That's the one" }
+  </h2>
+  <p>"{segments} segments and {notches}, all just where you said."</p>
+}
+
+view Stopped(guess: Strip, found: Contradiction) {
+  real = game.round.puzzle.strip
+
+  <h2>
+    <Icon name={icons.circle_pause}/>"Stopped as fold {reasons.stopping_fold(real, found)} opened"
+  </h2>
+  <p>{reasons.what_went_wrong(real, guess, found)}</p>
+
+  // A wrong shape keeps its secret until the strip shows it up, for the sake of a second try.
+  if found.fault is :turn(_) { <Diagnosis/> }
+}
+
+view Revealed() {
+  <h2><Icon name={icons.eye}/>"It opens to shape {words.letter(game.round.puzzle.answer())}"</h2>
+  <p>{reasons.where_notches_land(game.round.puzzle.strip)}</p>
+  <Diagnosis/>
+}
+
+view Diagnosis() {
+  puzzle = game.round.puzzle
+  choice = game.round.choice else return
+  mistake = puzzle.choices[choice].mistake else return
+
+  <p>
+    "Shape {words.letter(choice)} is what you'd get if {reasons.supposition(puzzle.strip.folds, mistake)}."
+  </p>
+}
+
+view Actions() {
+  <div class="row">
+    if game.round.phase == :judged and not game.round.is_solved() {
+      <button class="primary" on.click={game.retry()}>"Try again"</button>
+      <button on.click={game.show_answer()}>"Show the answer"</button>
+      <button class="ghost" on.click={game.next_strip()}>"Next strip"</button>
+    } else {
+      <button class="primary" on.click={game.next_strip()}>"Next strip"</button>
+    }
+  </div>
+}

@@ -1,0 +1,138 @@
+import test_tabs { BrowserTab, css, wait }
+import ./player { open_game, predict, unfold, verdict, whelp }
+
+with test_tabs
+
+test "the strip can't be unfolded until there's a shape and a mark for each notch" {
+  tab = open_game(whelp)
+  expect tab.is_disabled("Unfold it")
+  predict(tab, "D", [2, 3])
+  expect tab.is_disabled("Unfold it")
+  tab.click("Segment 6")
+  expect not tab.is_disabled("Unfold it")
+}
+
+// The count on each arm of the prediction, or "" if it has none.
+fn counts(tab: BrowserTab, arms: Int) -> List<Text> {
+  List.filled_by(arms, arm => tab.texts(css(".count[data-arm='{arm + 1}']")).join(""))
+}
+
+test "a right prediction unfolds a step at a time, with its marks alongside" {
+  tab = open_game(whelp)
+  predict(tab, "D", [6, 2, 3])
+  tab.click("Unfold it")
+  wait(1s)
+  expect tab.texts(css(".caption")) == ["Fold 3 opens, making 2 arms of 4 layers."]
+  expect counts(tab, 1) == ["3"] and tab.is_disabled("Replay") and tab.is_disabled("Move the paper")
+  wait(1200ms)
+  expect tab.texts(css(".caption")) == ["Fold 2 opens, making 4 arms of 2 layers."]
+  expect counts(tab, 2) == ["", "3"]
+  wait(1400ms)
+  expect counts(tab, 4) == ["", "1", "2", ""] and verdict(tab)[0] == "Unfolding…"
+  wait(2s)
+  expect tab.texts(css(".caption")) == ["Fold 1 opens, and all 8 segments are out."]
+  expect counts(tab, 8) == ["", "1", "1", "", "", "1", "", ""]
+  expect verdict(tab) == ["You saw it coming", "8 segments and 3 notches, all just where you said."]
+  expect tab.count(css(".ring")) == 0 and tab.count(css(".notch")) == 3
+}
+
+test "a wrong shape stops the strip at the fold that shows it up" {
+  for (shape, fold, clock, turns, mistake) in [
+    ("A", 2, "6000", ("left", "right"), "fold 2 had gone right"),
+    ("B", 3, "5000", ("right", "left"), "folds 2 and 3 had changed places"),
+    ("C", 3, "5000", ("right", "left"), "fold 3 had gone left"),
+  ] {
+    tab = open_game(whelp)
+    predict(tab, shape, [2, 3, 6])
+    unfold(tab)
+    expect verdict(tab) == [
+      "Stopped as fold {fold} opened",
+      "Coming from the pin, the strip turns {turns.0} at the circled corner. Your shape turns {turns.1}.",
+      "Shape {shape} is what you'd get if {mistake}.",
+    ]
+    expect tab.value("Move the paper") == clock and tab.is_disabled("Open fold {fold - 1}")
+    expect tab.count(css(".ring")) == 2
+    tab.close()
+  }
+}
+
+test "wrong marks stop it as soon as they're on the wrong arm" {
+  for (marks, fold, reason) in [
+    (
+      [1, 3, 6],
+      3,
+      "The shape holds so far, but the circled arm has no notches. Folded back up, your marks put 1 notch there.",
+    ),
+    (
+      [2, 3, 7],
+      2,
+      "The shape holds so far, but the circled arm has 1 notch. Folded back up, your marks put 2 notches there.",
+    ),
+    (
+      [7, 3, 6],
+      1,
+      "Your shape is right, but the circled segment has a notch that you didn't mark.",
+    ),
+  ] {
+    tab = open_game(whelp)
+    predict(tab, "D", marks)
+    unfold(tab)
+    expect verdict(tab) == ["Stopped as fold {fold} opened", reason]
+    tab.close()
+  }
+}
+
+fn number(tab: BrowserTab, selector: Str, name: Str) -> F64 {
+  (tab.attribute(css(selector), name) else "").to_float() else panic("{selector} has no {name}")
+}
+
+test "the ring is drawn round the corner that the verdict speaks of" {
+  tab = open_game(whelp)
+  predict(tab, "A", [2, 3, 6])
+  unfold(tab)
+
+  // The real strip goes north, east, north and west, so its second corner is at the bottom right.
+  expect number(tab, ".mat .ring", "cx") > 360.0 and number(tab, ".mat .ring", "cy") > 260.0
+
+  // Shape A spans two squares each way, and its second corner is at the top, in the middle.
+  expect number(tab, ".sketch .ring", "cx").abs() < 6.0
+    and number(tab, ".sketch .ring", "cy") < -60.0
+}
+
+test "a second try keeps the prediction, and closes the packet again" {
+  tab = open_game(whelp)
+  predict(tab, "A", [2, 3, 6])
+  unfold(tab)
+  tab.click("Try again")
+  expect tab.is_checked("Shape A") and tab.value("Move the paper") == "4000"
+  expect tab.count(css(".ring")) == 0 and tab.is_focused(css("#notebook"))
+  tab.click("Shape D")
+  unfold(tab)
+  expect verdict(tab)[0] == "That's the one"
+}
+
+test "Show the answer opens the rest, and there's no trying again after that" {
+  tab = open_game(whelp)
+  predict(tab, "A", [1, 2, 3])
+  unfold(tab)
+  expect verdict(tab).size == 2 and tab.is_visible("Try again")
+  tab.click("Show the answer")
+  wait(5s)
+  expect tab.value("Move the paper") == "7000" and not tab.is_visible("Try again")
+  expect verdict(tab) == [
+    "It opens to shape D",
+    "Counting from the pin, the notches are in segments 2, 3 and 6.",
+    "Shape A is what you'd get if fold 2 had gone right.",
+  ]
+}
+
+test "the next strip starts with a clean notebook" {
+  tab = open_game(whelp)
+  predict(tab, "D", [2, 3, 6])
+  unfold(tab)
+  tab.click("Next strip")
+  expect tab.count(css("input:checked")) == 0 and tab.count(css(".notch")) == 0
+  expect tab.count(css(".step")) == 7
+  tab.click("Shape A")
+  expect tab.count(css("[aria-checked=true]")) == 0
+}
