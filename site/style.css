@@ -15,6 +15,13 @@
   --pin: #2f8cff;
 }
 
+/* Each level has its own paper. */
+.level-hatchling { --paper: #ff7a52 }
+.level-whelp { --paper: #ff6fa5 }
+.level-drake { --paper: #3ec5e0 }
+.level-wyvern { --paper: #a98bff }
+.level-dragon { --paper: #f5414b }
+
 html, body { background: var(--desk) }
 
 .page { max-width: 76rem; margin-inline: auto; padding: 1rem clamp(0.75rem, 3vw, 2rem) 2rem }

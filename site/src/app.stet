@@ -1,4 +1,6 @@
 import site
+import ./game
+import ./levels { Levels }
 import ./mat { Mat }
 import ./notebook { Notebook }
 
@@ -12,9 +14,12 @@ view Page() {
         <p>"Watch the folds, then predict the zigzag that opens out."</p>
       </hgroup>
     </header>
-    <main class="desk">
-      <Mat/>
-      <Notebook/>
+    <main>
+      <Levels/>
+      <div class="desk level-{game.round.puzzle.level.name}">
+        <Mat/>
+        <Notebook/>
+      </div>
     </main>
   </div>
 }

@@ -1,26 +1,47 @@
-// The round that's being played.
+// The round that's being played, and the player's progress.
 import router
-import ./puzzle { Puzzle, deal, from_code }
+import storage
+import ./progress { Progress }
+import ./puzzle { Level, Puzzle, deal, from_code }
 import ./round { Round }
 import ./steps { instant_at, ticks_per_step }
 
 const step_milliseconds = 1400.0
 
+live saved = storage.slot("progress", Progress {})
+
 pub var round = Round(first_puzzle())
 pub live instant = instant_at(@round.puzzle.fold_count(), @round.clock)
 pub live shown_contradiction = if @round.is_at_stop() { @round.contradiction } else { none }
 
+// A result is saved as soon as it's settled, but the score on show mustn't give it away.
+var progress_before_unfolding = Progress {}
+
+pub live progress = if @round.phase == :unfolding {
+  @progress_before_unfolding
+} else {
+  @saved.value
+}
+
 fn first_puzzle() -> Puzzle {
-  from_code(router.query("strip") else "") else deal(:hatchling, random_seed())
+  from_code(router.query("strip") else "") else deal(@saved.value.level, random_seed())
 }
 
 fn random_seed() -> Size { Random.below(1_000_000) }
 
 // An easy level has few strips, so this takes care not to deal the same one twice running.
-pub fn next_strip() {
-  var next = deal(@round.puzzle.level, random_seed())
-  while next.strip == @round.puzzle.strip { next = deal(next.level, random_seed()) }
+pub fn start(level: Level) {
+  var next = deal(level, random_seed())
+  while next.strip == @round.puzzle.strip { next = deal(level, random_seed()) }
   @round = Round(next)
+  @saved.change(it => it.level = level)
+
+  // The address shouldn't go on naming a strip that's gone.
+  if router.query("strip") is not none { router.replace("?") }
+}
+
+pub fn next_strip(level: Level) {
+  start(level)
   look_at_mat()
 }
 
@@ -32,8 +53,17 @@ fn look_at_mat() {
 }
 
 pub fn unfold() {
+  if not @round.can_unfold() { return }
+  @progress_before_unfolding = @saved.value
   @round.unfold()
+  if @round.is_first_try { record_result() }
   look_at_mat()
+}
+
+fn record_result() {
+  (level, code) = (@round.puzzle.level, @round.puzzle.code())
+  is_right = @round.contradiction is none
+  @saved.change(it => it.record(level, code, is_right))
 }
 
 pub fn retry() {

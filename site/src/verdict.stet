@@ -72,13 +72,18 @@ view Diagnosis() {
 }
 
 view Actions() {
+  level = game.round.puzzle.level
+
   <div class="row">
     if game.round.phase == :judged and not game.round.is_solved() {
       <button class="primary" on.click={game.retry()}>"Try again"</button>
       <button on.click={game.show_answer()}>"Show the answer"</button>
-      <button class="ghost" on.click={game.next_strip()}>"Next strip"</button>
+      <button class="ghost" on.click={game.next_strip(level)}>"Next strip"</button>
+    } else if game.round.is_solved() and game.progress.level_after(level) is some(harder) {
+      <button class="primary" on.click={game.next_strip(harder)}>"On to {harder.title}"</button>
+      <button on.click={game.next_strip(level)}>"Next strip"</button>
     } else {
-      <button class="primary" on.click={game.next_strip()}>"Next strip"</button>
+      <button class="primary" on.click={game.next_strip(level)}>"Next strip"</button>
     }
   </div>
 }

@@ -1,0 +1,80 @@
+import test_tabs { BrowserTab, css, wait }
+import ./player { open_game, predict, unfold, whelp }
+
+with test_tabs
+
+fn stars(tab: BrowserTab) -> List<Size> { tab.texts(css(".earned")).map(text => text.char_count()) }
+fn streaks(tab: BrowserTab) -> List<Text> { tab.texts(css("dd")) }
+
+fn solve_whelp(tab: BrowserTab) {
+  tab.visit(whelp)
+  predict(tab, "D", [2, 3, 6])
+  unfold(tab)
+}
+
+test "each level deals as many folds as it says, and is remembered" {
+  tab = open_game(whelp)
+  for (level, folds) in [
+    ("Dragon", 5), ("Hatchling", 2), ("Whelp", 3), ("Drake", 4), ("Wyvern", 4),
+  ] {
+    tab.click(level)
+    expect tab.count(css(".step")) == 2 * folds + 1
+    expect tab.texts(css("[aria-pressed=true] small"))[0].starts_with("{folds} folds")
+  }
+
+  tab.reload()
+  expect tab.texts(css("[aria-pressed=true] b")) == ["Wyvern"]
+}
+
+test "a star is earned once, and isn't shown until the strip has opened" {
+  tab = open_game(whelp)
+  predict(tab, "D", [2, 3, 6])
+  tab.click("Unfold it")
+  wait(2s)
+  expect stars(tab).sum() == 0 and streaks(tab) == ["0", "0"]
+  wait(5s)
+  expect stars(tab) == [0, 1, 0, 0, 0] and streaks(tab) == ["1", "1"]
+  solve_whelp(tab)
+  expect stars(tab) == [0, 1, 0, 0, 0] and streaks(tab) == ["1", "1"]
+}
+
+test "a miss ends the streak even if the player walks away from it" {
+  tab = open_game(whelp)
+  solve_whelp(tab)
+  tab.visit("/?strip=hatchling-1")
+  predict(tab, "A", [1])
+  tab.click("Unfold it")
+  tab.click("Drake")
+  expect streaks(tab) == ["0", "1"]
+  wait(20s)
+  expect tab.count(css(".verdict")) == 0 and tab.value("Move the paper") == "5000"
+}
+
+test "a second try earns nothing" {
+  tab = open_game(whelp)
+  predict(tab, "A", [2, 3, 6])
+  unfold(tab)
+  tab.click("Try again")
+  tab.click("Shape D")
+  unfold(tab)
+  expect stars(tab).sum() == 0 and streaks(tab) == ["0", "0"]
+}
+
+test "three stars, even from different tabs, lead on to the next level" {
+  tabs = [open_game("/?strip=whelp-1"), open_game(whelp), open_game("/?strip=whelp-4")]
+  predict(tabs[0], "A", [2, 3, 7])
+  predict(tabs[1], "D", [2, 3, 6])
+  predict(tabs[2], "C", [4, 5, 8])
+  for tab in tabs { tab.click("Unfold it") }
+  wait(10s)
+  expect stars(tabs[0]) == [0, 3, 0, 0, 0] and streaks(tabs[2]) == ["3", "3"]
+  tabs[2].click("On to Drake")
+  expect tabs[2].texts(css("[aria-pressed=true] b")) == ["Drake"]
+}
+
+test "damaged progress is set aside" {
+  tab = open_game("/")
+  tab.store(:local, "progress", `{"level":"kitten","stars":{"whelp":9}}`)
+  tab.reload()
+  expect stars(tab).sum() == 0 and tab.count(css(".step")) == 5
+}
