@@ -24,7 +24,7 @@
 
 html, body { background: var(--desk) }
 
-.page { max-width: 76rem; margin-inline: auto; padding: 1rem clamp(0.75rem, 3vw, 2rem) 2rem }
+.page { max-width: 76rem; margin-inline: auto; padding: 1rem clamp(0.75rem, 3vw, 2rem) }
 
 .masthead { display: flex; flex-wrap: wrap; align-items: center; gap: 0.5rem 1rem; margin-bottom: 0.9rem }
 .masthead hgroup { margin-inline-end: auto }
@@ -32,11 +32,7 @@ html, body { background: var(--desk) }
 .masthead em { color: var(--primary-text); font-weight: 500 }
 
 /* The mat is on the left and the notebook on the right, or below it on a narrow screen. */
-.desk { display: grid; gap: 1rem; align-items: stretch }
-
-@media (min-width: 56rem) {
-  .desk { grid-template-columns: minmax(0, 1.2fr) minmax(0, 1fr) }
-}
+.desk { display: grid; grid-template-columns: minmax(0, 1fr); gap: 1rem }
 
 .board {
   --fault: #ffb3c6;
@@ -44,6 +40,7 @@ html, body { background: var(--desk) }
   display: flex;
   flex-direction: column;
   overflow: hidden;
+  scroll-margin: 0.6rem;
   border-radius: 18px;
   color: #eef7f1;
   background:
@@ -54,8 +51,8 @@ html, body { background: var(--desk) }
   box-shadow: 0 10px 24px -12px #0008;
 }
 
-.caption { padding: 0.9rem 1rem 0; font: 1.15rem/1.25 var(--font-heading); text-align: center }
-.mat { flex: 1; width: 100%; max-height: max(18rem, 100dvh - 20rem) }
+.caption { box-sizing: content-box; min-height: 2lh; margin: 0; padding: 0.9rem 1rem 0; font: 1.15rem/1.25 var(--font-heading); text-align: center }
+.mat { width: 100%; max-height: max(14rem, 100dvh - 12rem) }
 
 .notebook {
   display: flex;
@@ -70,6 +67,7 @@ html, body { background: var(--desk) }
 }
 
 .notebook > footer { display: flex; align-items: center; justify-content: space-between; gap: 1rem }
+.notebook > footer p, .pad p { margin: 0 }
 
 .task {
   display: flex;
@@ -98,7 +96,7 @@ html, body { background: var(--desk) }
   display: grid;
   flex: 1;
   place-items: center;
-  min-height: 19rem;
+  min-height: 23rem;
   padding: 2rem;
   border-radius: 12px;
   background: radial-gradient(var(--border) 1px, transparent 1.4px) center / 16px 16px, color-mix(in oklab, var(--desk) 40%, transparent);
@@ -112,4 +110,12 @@ html, body { background: var(--desk) }
 
 @keyframes appear {
   from { opacity: 0 }
+}
+
+/* Side by side, the mat and the notebook fill the window. */
+@media (min-width: 56rem) {
+  .desk { grid-template-columns: minmax(0, 1.2fr) minmax(0, 1fr); min-height: min(100dvh - 10.7rem, 48rem) }
+  .caption { min-height: 1lh }
+  .mat { flex: 1 1 0; min-height: 0; max-height: none }
+  .pad { min-height: 16rem }
 }

@@ -4,14 +4,24 @@ import storage
 import ./progress { Progress }
 import ./puzzle { Level, Puzzle, deal, from_code }
 import ./round { Round }
-import ./steps { instant_at, ticks_per_step }
+import ./steps { Instant, instant_at, ticks_per_step }
 
 const step_milliseconds = 1400.0
 
 live saved = storage.slot("progress", Progress {})
 
 pub var round = Round(first_puzzle())
-pub live instant = instant_at(@round.puzzle.fold_count(), @round.clock)
+
+// For someone who has asked for less motion, the paper jumps from one step to the next.
+var skips_motion = false
+live exact_instant = instant_at(@round.puzzle.fold_count(), @round.clock)
+
+pub live instant = if @skips_motion and @round.is_moving() {
+  Instant { ..@exact_instant, progress: @exact_instant.progress.round() }
+} else {
+  @exact_instant
+}
+
 pub live shown_contradiction = if @round.is_at_stop() { @round.contradiction } else { none }
 
 // A result is saved as soon as it's settled, but the score on show mustn't give it away.
@@ -90,6 +100,7 @@ pub fn seek(clock: Int) { @round.play(clock, clock) }
 task move_paper {
   run while @round.is_moving()
 
+  @skips_motion = Window.matches_media("(prefers-reduced-motion: reduce)")
   var last_frame = await Window.next_frame()
   loop {
     now = await Window.next_frame()

@@ -1,7 +1,7 @@
-.bar { display: flex; flex-wrap: wrap; align-items: center; gap: 0.5rem 1.5rem; margin-bottom: 0.8rem }
-.levels { display: flex; flex: 1 1 32rem; gap: 0.4rem; min-width: 0 }
+.bar { display: flex; flex-wrap: wrap; align-items: center; gap: 0.3rem 1rem; margin-bottom: 0.8rem }
+.levels { display: flex; flex: 1 1 40rem; gap: 0.4rem; min-width: 0 }
 
-button {
+.level {
   display: flex;
   flex: 1 1 0;
   flex-wrap: wrap;
@@ -16,22 +16,24 @@ button {
   line-height: 1.3;
 }
 
-button:hover { background: var(--card) }
-button[aria-pressed="true"] { border-color: var(--paper); background: color-mix(in oklab, var(--paper) 20%, var(--card)) }
+.level:hover { background: var(--card) }
+.level[aria-pressed="true"] { border-color: var(--paper); background: color-mix(in oklab, var(--paper) 20%, var(--card)) }
 small { flex-basis: 100%; color: var(--muted-foreground); text-align: start }
 
 .stars { color: color-mix(in oklab, var(--ink) 20%, transparent) }
 .earned { color: light-dark(#c77700, var(--notch)) }
 
-dl { display: flex; gap: 1.2rem; margin: 0 }
+.tools { --gap: 0 }
+
+dl { display: flex; gap: 1rem; margin: 0 }
 dl div { display: flex; align-items: baseline; gap: 0.4rem }
 dt { color: var(--muted-foreground) }
 dd { margin: 0; font: 700 1.35rem/1 var(--font-heading) }
 
 @media (max-width: 44rem) {
-  .bar { justify-content: center }
+  .bar { justify-content: space-between; column-gap: 0.2rem }
   .levels { gap: 0.25rem }
-  button { flex-direction: column; align-items: center; padding-inline: 0; font-size: 0.78rem }
+  .level { flex-direction: column; align-items: center; padding-inline: 0; font-size: 0.78rem }
   small { display: none }
   dd { font-size: 1.1rem }
 }

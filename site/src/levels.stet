@@ -1,8 +1,11 @@
+import browser
+import icons { Icon }
+import widgets/toasts
 import ./game
 import ./progress { most_stars }
 import ./puzzle { Level }
 
-// The levels, any of which can be played at once, and the player's streak.
+// The levels, any of which can be played at once, the player's streak, and the strip's own buttons.
 pub view Levels() {
   <div class="bar">
     <div class="levels" role="group" aria-label="Level">
@@ -12,7 +15,23 @@ pub view Levels() {
       <div><dt>"Streak"</dt><dd>{game.progress.streak}</dd></div>
       <div><dt>"Best"</dt><dd>{game.progress.best_streak}</dd></div>
     </dl>
+    <div class="row tools">
+      <button class="ghost" on.click={game.start(game.round.puzzle.level)}>
+        <Icon name={icons.shuffle}/>
+        "New strip"
+      </button>
+      <button class="ghost" on.click={await share()}><Icon name={icons.link}/>"Share"</button>
+    </div>
   </div>
+}
+
+fn share() {
+  link = "{window.origin}{window.location.pathname}?strip={game.round.puzzle.code()}"
+  if await Clipboard.write(link) {
+    toasts.show("Copied a link to this very strip.", kind: :success)
+  } else {
+    toasts.show("The link couldn't be copied. It's {link}", duration: 0s)
+  }
 }
 
 view LevelButton(level: Level) {
@@ -20,7 +39,7 @@ view LevelButton(level: Level) {
   live summary = "{level.folds} folds{if level.cuts_inside { ", inner cut" } else { "" }}"
 
   <button
-    class="plain level-{level.name}"
+    class="plain level level-{level.name}"
     aria-label={level.title}
     aria-description="{@summary}, {@stars} of {most_stars} stars"
     aria-pressed={level == game.round.puzzle.level}

@@ -24,7 +24,7 @@ pub view Mat() {
           padding={32.0}
         />
       }
-      if game.instant.step == :snip and game.instant.progress < 1.0 {
+      if game.instant.step == :snip and 0.0 < game.instant.progress < 1.0 {
         targets = @puzzle.strip.notches.map(segment => @scene.track.middle(segment))
         <Scissors
           targets={targets}

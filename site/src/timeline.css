@@ -26,7 +26,7 @@ button:hover:enabled { background: #ffffff38 }
 button:disabled { opacity: 0.45 }
 button:focus-visible, input:focus-visible { outline: 2px solid var(--notch); outline-offset: 1px }
 
-.replay { width: 2.8rem; border-radius: 50% }
+.replay { width: 2.8rem; border-radius: 1.4rem }
 .step { flex: 1 1 0; font-size: 0.9rem }
 .step span { display: flex; align-items: center; gap: 2px; height: 1.2rem; font-weight: 600 }
 .step small { color: inherit; font-size: 0.72rem }

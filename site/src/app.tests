@@ -1,0 +1,82 @@
+import test_tabs { css, open_tab, role, wait }
+import ./player { open_game, predict, verdict, whelp }
+
+with test_tabs
+
+test "a whole round can be played by keys, and those that don't apply do nothing" {
+  tab = open_game(whelp)
+  for key in ["u", "d", "u"] { tab.press(key) }
+  expect tab.is_checked("Shape D")
+  tab.focus("Segment 2")
+  for key in ["space", "right", "space", "right", "right", "right", "space", "u", "a", "r", "u"] {
+    tab.press(key)
+  }
+
+  wait(5s)
+  expect verdict(tab)[0] == "You saw it coming"
+  tab.press("r")
+  expect tab.attribute("Fold 1 right", "aria-current") == "step"
+  tab.press("n")
+  expect verdict(tab).is_empty() and tab.count(css("input:checked")) == 0
+}
+
+test "the help leaves a half-made prediction alone" {
+  tab = open_game(whelp)
+  predict(tab, "D", [2])
+  tab.click("How to play")
+  tab.press("n")
+  expect tab.count(role(:dialog)) == 1
+  tab.click("Got it")
+  expect tab.count(role(:dialog)) == 0 and tab.is_visible("Mark 2 more segments.")
+}
+
+test "a shared link gives a friend the same strip" {
+  tab = open_game(whelp)
+  tab.click("Dragon")
+  expect not tab.address().contains("strip")
+  tab.click("Share")
+  link = tab.copied() else ""
+  expect link.starts_with("http") and tab.is_visible("Copied a link to this very strip.")
+  friend = open_tab("/?{link.cut('?').1 else ""}", browser: "friend")
+  for each_tab in [tab, friend] { each_tab.type("Move the paper", "6000") }
+  expect friend.attribute(css(".edge"), "d") == tab.attribute(css(".edge"), "d")
+  expect friend.screen().contains("of 32")
+}
+
+test "New strip never deals the same strip twice running" {
+  tab = open_game("/")
+  var previous = ""
+  for _ in 0..30 {
+    tab.click("New strip")
+    tab.type("Move the paper", "3000")
+    strip = tab.texts(css(".step small, .caption")).join(" ")
+    expect strip != previous
+    previous = strip
+  }
+}
+
+test "with less motion, the paper is only ever drawn at rest" {
+  tab = open_game(whelp)
+  tab.set_reduced_motion(true)
+  tab.reload()
+  var drawings = Set<Text>()
+  for _ in 0..30 {
+    drawings.add(tab.attribute(css(".edge"), "d") else "")
+    wait(200ms)
+  }
+
+  // The strip is flat, folded once, twice and three times, and then snipped.
+  expect drawings.size == 5
+}
+
+test "the hardest level fits a phone, and the mat comes into view to unfold" {
+  tab = open_game("/?strip=dragon-1")
+  tab.resize(340, 640)
+  predict(tab, "B", [3, 6, 22, 27])
+  expect not tab.overflows_horizontally(css("html"))
+  tab.click("Unfold it")
+  wait(1s)
+  expect 0.0 <= tab.bounding_box(css("#mat")).y < 200.0
+  wait(8s)
+  expect verdict(tab)[0] == "You saw it coming" and not tab.overflows_horizontally(css("html"))
+}
