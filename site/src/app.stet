@@ -1,5 +1,6 @@
 import icons { Icon }
 import site
+import widgets/tabs
 import widgets/toasts
 import ./commands
 import ./game
@@ -7,24 +8,47 @@ import ./help { Help }
 import ./levels { Levels }
 import ./mat { Mat }
 import ./notebook { Notebook }
+import ./workshop { Workshop }
 
 const config = site.Config { base: "./" }
 
+table Mode | title: Str {
+  puzzles  | "Puzzles"
+  workshop | "Fold your own"
+}
+
 view Page() {
+  var mode = Mode.puzzles
   var shows_help = false
 
-  <div class="page" on.keydown={commands.press(event)}>
+  <div class="page" on.keydown={if @mode == :puzzles { commands.press(event) }}>
     <header class="masthead">
       <hgroup>
         <h1>"Unfold It " <em>"in Your Head"</em></h1>
         <p>"Watch the folds, then predict the zigzag when every crease opens to a right angle."</p>
       </hgroup>
+      <tabs.Tabs
+        id="modes"
+        aria-label="Ways to play"
+        items={Mode.all}
+        selected={@mode}
+        on.select={@mode = value}
+      >
+        view label(item) { {item.title} }
+      </tabs.Tabs>
       <button class="ghost" on.click={@shows_help = true}>
         <Icon name={icons.circle_question_mark}/>
         "How to play"
       </button>
     </header>
-    <main><Puzzles/></main>
+    <main>
+      <tabs.Panel id="modes">
+        match @mode {
+          :puzzles => <Puzzles/>
+          :workshop => <Workshop/>
+        }
+      </tabs.Panel>
+    </main>
     if @shows_help { <Help on.close={@shows_help = false}/> }
     <toasts.ToastList/>
   </div>

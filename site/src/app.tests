@@ -80,3 +80,8 @@ test "the hardest level fits a phone, and the mat comes into view to unfold" {
   wait(8s)
   expect verdict(tab)[0] == "You saw it coming" and not tab.overflows_horizontally(css("html"))
 }
+
+test "nothing panics, whatever is pressed" {
+  set_time_limit(120s)
+  open_game("/?strip=hatchling-1").run_random_steps(80)
+}

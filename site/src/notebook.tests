@@ -1,5 +1,5 @@
 import test_tabs { BrowserTab, css }
-import ./player { open_game, whelp }
+import ./player { compass, open_game, whelp }
 
 with test_tabs
 
@@ -9,39 +9,15 @@ fn marked(tab: BrowserTab) -> List<Int> {
   )
 }
 
-// Reads a drawn line back as the compass directions of its long, straight parts.
-fn compass(path: Str) -> Text {
-  points = path[1..].split(' ').list().map(pair => {
-    (x, y) = pair.cut(',')
-    (x.to_float() else panic("no x"), (y else "").to_float() else panic("no y"))
-  })
-
-  var letters = ""
-  for i in 1..points.size {
-    (dx, dy) = (points[i].0 - points[i - 1].0, points[i].1 - points[i - 1].1)
-    if dx.abs() > 25.0 {
-      letters.add(if dx > 0.0 { "E" } else { "W" })
-    }
-
-    if dy.abs() > 25.0 {
-      letters.add(if dy > 0.0 { "S" } else { "N" })
-    }
-  }
-
-  letters
-}
-
 test "each card draws its own shape, and the chosen one is drawn to mark" {
   tab = open_game(whelp)
   expect tab.count(css(".sketch")) == 0
   for (letter, place, route) in [
     ("A", 1, "NESESWSE"), ("B", 2, "NWNESENE"), ("C", 3, "NWSWNWNE"), ("D", 4, "NENWNESE"),
   ] {
-    expect compass(
-      tab.attribute(css(".cards label:nth-child({place}) path:first-child"), "d") else ""
-    ) == route
+    expect compass(tab, ".cards label:nth-child({place}) path:first-child") == route
     tab.click("Shape {letter}")
-    expect compass(tab.attribute(css(".sketch .line"), "d") else "") == route
+    expect compass(tab, ".sketch .line") == route
   }
 
   expect tab.attribute("Shape D", "aria-description")

@@ -9,6 +9,7 @@
 
 .face.front { --side: var(--paper) }
 .edge { stroke: #fffdf6; stroke-width: 2px }
+.fine .edge { stroke-width: 1px }
 .notch { stroke: var(--notch); stroke-width: 3px; fill: #082019; filter: drop-shadow(0 0 1.5px #000) }
 
 .pin-shadow { fill: #02140f; opacity: 0.22 }

@@ -9,7 +9,7 @@ const pixels_per_slice = 1.4
 pub view Paper(wall: Wall) {
   live slices = (wall.height / pixels_per_slice).ceil().to_int_clamped(1, 40)
 
-  <g class="paper">
+  <g class="paper" class.fine={wall.height < 8.0}>
     <defs>
       <g id="paper-slice">
         for face in wall.faces {

@@ -23,3 +23,23 @@ pub fn unfold(tab: BrowserTab) {
 }
 
 pub fn verdict(tab: BrowserTab) -> List<Text> { tab.texts(css(".verdict h2, .verdict p")) }
+
+// Reads a drawn line back as the compass directions of its straight parts, which are much longer
+// than the pieces of its corners.
+pub fn compass(tab: BrowserTab, selector: Str) -> Text {
+  path = tab.attribute(css(selector), "d") else panic("{selector} isn't a path")
+  numbers = path[1..].replace(",", " ").words().list().filter_map(word => word.to_float())
+  var letters = ""
+  for i in 2..numbers.size by 2 {
+    (dx, dy) = (numbers[i] - numbers[i - 2], numbers[i + 1] - numbers[i - 1])
+    if dx.abs() > 25.0 {
+      letters.add(if dx > 0.0 { "E" } else { "W" })
+    }
+
+    if dy.abs() > 25.0 {
+      letters.add(if dy > 0.0 { "S" } else { "N" })
+    }
+  }
+
+  letters
+}

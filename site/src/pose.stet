@@ -73,3 +73,17 @@ pub fn blend(from: [Bend], to: [Bend], share: F64) -> List<Bend> {
     radius: mix(from[i].radius, to[i].radius, share),
   })
 }
+
+// Like `blend`, for strips with different numbers of folds.
+pub fn morph(from: [Bend], to: [Bend], share: F64) -> List<Bend> {
+  if from.size < to.size { return morph(with_flat_creases(from), to, share) }
+  if to.size < from.size { return morph(from, with_flat_creases(to), share) }
+  blend(from, to, share)
+}
+
+// The same shape, with a crease that isn't bent in the middle of each segment. The segments are
+// then half as long, so each radius is twice as many of them.
+fn with_flat_creases(bends: [Bend]) -> List<Bend> {
+  flat = Bend { angle: 0.0, radius: corner_radius }
+  [flat] + bends.flat_map(bend => [Bend { ..bend, radius: 2.0 * bend.radius }, flat])
+}

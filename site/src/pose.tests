@@ -70,3 +70,11 @@ test "paper that's at rest never passes through itself" {
     }
   }
 }
+
+test "a new fold starts from the shape that was there" {
+  (before, after) = (opened_pose(turns("LR"), 0.3), opened_pose(turns("LRRL"), 0.3))
+  end = Track(before).along(3, 1.0)
+  start = Track(morph(before, after, 0.0))
+  expect start.along(15, 1.0).distance_to(Point { x: 4.0 * end.x, y: 4.0 * end.y }) < 1e-9
+  expect morph(after, before, 0.0) == after
+}

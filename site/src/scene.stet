@@ -39,6 +39,14 @@ pub fn scene_at(strip: Strip, instant: Instant) -> Scene {
   )
 }
 
+// A strip with no snip, which may have a thousand creases, and so spends fewer points on each.
+pub fn opened_scene(bends: [Bend]) -> Scene {
+  line = Track(bends, sharpest: if bends.size < 100 { 0.14 } else { 0.8 })
+  camera = Camera.fitting(line.bounds(), frame)
+  track = line.seen_by(camera)
+  Scene { wall: Wall(track, [], (0.65 * camera.scale).clamp(4.0, 28.0)), track }
+}
+
 // Rises smoothly from 0 to 1, as `progress` goes from `start` to `end`.
 pub fn eased(progress: F64, start: F64, end: F64) -> F64 {
   share = ((progress - start) / (end - start)).clamp(0.0, 1.0)

@@ -1,4 +1,5 @@
 import icons { Icon }
+import ./folding { Turn }
 import ./game
 import ./steps { Step, all_steps, ticks_per_step }
 import ./words
@@ -49,8 +50,7 @@ view StepFace(step: Step) {
   match step {
     :fold(fold) => {
       turn = game.round.puzzle.strip.folds[fold]
-      arrow = if turn == :left { icons.corner_up_left } else { icons.corner_up_right }
-      <span>{fold + 1} <Icon name={arrow}/></span>
+      <span>{fold + 1} <Icon name={arrow(turn)}/></span>
       <small>{turn.name}</small>
     }
     :snip => {
@@ -62,4 +62,8 @@ view StepFace(step: Step) {
       <small>"open"</small>
     }
   }
+}
+
+pub fn arrow(turn: Turn) -> icons.Drawing {
+  if turn == :left { icons.corner_up_left } else { icons.corner_up_right }
 }

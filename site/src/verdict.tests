@@ -1,5 +1,5 @@
 import test_tabs { BrowserTab, css, wait }
-import ./player { open_game, predict, unfold, verdict, whelp }
+import ./player { compass, open_game, predict, unfold, verdict, whelp }
 
 with test_tabs
 
@@ -26,7 +26,7 @@ test "a right prediction unfolds a step at a time, with its marks alongside" {
   expect counts(tab, 1) == ["3"] and tab.is_disabled("Replay") and tab.is_disabled("Move the paper")
   wait(1200ms)
   expect tab.texts(css(".caption")) == ["Fold 2 opens, making 4 arms of 2 layers."]
-  expect counts(tab, 2) == ["", "3"]
+  expect counts(tab, 2) == ["", "3"] and compass(tab, ".inked") == "NE"
   wait(1400ms)
   expect counts(tab, 4) == ["", "1", "2", ""] and verdict(tab)[0] == "Unfolding…"
   wait(2s)
@@ -34,6 +34,7 @@ test "a right prediction unfolds a step at a time, with its marks alongside" {
   expect counts(tab, 8) == ["", "1", "1", "", "", "1", "", ""]
   expect verdict(tab) == ["You saw it coming", "8 segments and 3 notches, all just where you said."]
   expect tab.count(css(".ring")) == 0 and tab.count(css(".notch")) == 3
+  expect compass(tab, ".shadow path:first-child") == "NENWNESE"
 }
 
 test "a wrong shape stops the strip at the fold that shows it up" {

@@ -1,0 +1,109 @@
+import icons { Icon }
+import extra/zoomable { Zoomable }
+import ./dragon
+import ./folding { Turn, most_folds, segment_count }
+import ./paper { Paper, Pin }
+import ./scene { opened_scene }
+import ./timeline { arrow }
+
+// A table with no puzzle on it, for seeing what any folds open to.
+pub view Workshop() {
+  live scene = opened_scene(dragon.bends)
+  live count = dragon.folds.size
+
+  <div class="desk workshop">
+    <section class="board" aria-label="Your strip">
+      <p class="caption" aria-live="polite">
+        if @count == 0 {
+          "A flat strip, waiting for its first fold."
+        } else {
+          "{@count.with_noun("fold makes", "folds make")} {segment_count(@count).with_commas()} segments."
+        }
+      </p>
+      <Zoomable class="window" label="The opened strip" fills={true}>
+        <svg viewBox="0 0 640 520" role="img" aria-label="The paper strip, seen from above">
+          <Paper wall={@scene.wall}/>
+          <Pin at={@scene.track.along(0, 0.0)}/>
+        </svg>
+      </Zoomable>
+    </section>
+    <section class="notebook" aria-label="Your folds">
+      <Folds/>
+      <Patterns/>
+      <Angle/>
+      <p class="aside">
+        "Fold the same way every time, and you get the Heighway dragon. Try reversing fold 1: the "
+        "shape only turns around, which is why a puzzle never offers it as a wrong answer."
+      </p>
+    </section>
+  </div>
+}
+
+view Folds() {
+  <div class="stack">
+    <h2 class="task">"Fold your own dragon"</h2>
+    <p class="muted">"Each new fold creases every segment in two. Press a fold to reverse it."</p>
+    <div class="folds">
+      for fold in 0..most_folds {
+        if dragon.folds.get(fold) is some(turn) {
+          <button
+            class="fold"
+            aria-label="Reverse fold {fold + 1}, now {turn.name}"
+            on.click={dragon.reverse_fold(fold)}
+          >
+            <span>{fold + 1} <Icon name={arrow(turn)}/></span>
+            <small>{turn.name}</small>
+          </button>
+        } else {
+          <span class="unused"></span>
+        }
+      }
+    </div>
+    <div class="row">
+      for turn in Turn.all {
+        <button class="primary" disabled={not dragon.can_fold} on.click={dragon.add_fold(turn)}>
+          <Icon name={arrow(turn)}/>
+          "Fold {turn.name}"
+        </button>
+      }
+      <button disabled={dragon.folds.is_empty()} on.click={dragon.undo_fold()}>
+        "Undo a fold"
+      </button>
+    </div>
+  </div>
+}
+
+view Patterns() {
+  fn either_way() -> Turn { Turn.all[Random.below(2)] }
+
+  <div class="stack">
+    <h2 class="task">"Or start from a pattern"</h2>
+    <div class="row">
+      <button on.click={dragon.refold(List.filled(most_folds, Turn.left))}>"Always left"</button>
+      <button on.click={dragon.refold(List.filled_by(most_folds, fold => Turn.all[fold % 2]))}>
+        "Alternating"
+      </button>
+      <button on.click={dragon.refold(List.filled_by(most_folds, _ => either_way()))}>
+        "Surprise me"
+      </button>
+      <button on.click={dragon.refold([])}>"Flat strip"</button>
+    </div>
+  </div>
+}
+
+view Angle() {
+  <div class="stack">
+    <h2 class="task">"Open each crease to {dragon.degrees}°"</h2>
+    <div class="row">
+      <input
+        type="range"
+        aria-label="Crease angle"
+        min="60"
+        max="180"
+        value={dragon.degrees}
+        on.input={dragon.open_to(value)}
+      />
+      <button disabled={dragon.degrees == 90} on.click={dragon.open_to(90)}>"Right angle"</button>
+    </div>
+  </div>
+}
