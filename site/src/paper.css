@@ -4,11 +4,12 @@
 .face {
   --side: #f7ecd4;
   stroke: color-mix(in oklab, var(--side) calc(70% + var(--light) * 30%), #2a1208);
-  stroke-width: 2px;
+  stroke-width: 2.6px;
 }
 
 .face.front { --side: var(--paper) }
 .edge { stroke: #fffdf6; stroke-width: 2px }
+.fine .face { stroke-width: 2px }
 .fine .edge { stroke-width: 1px }
 .notch { stroke: var(--notch); stroke-width: 3px; fill: #082019; filter: drop-shadow(0 0 1.5px #000) }
 

@@ -2,7 +2,7 @@ import ./geometry { Point }
 import ./wall { Wall, slant }
 
 const origin = Point { x: 0.0, y: 0.0 }
-const pixels_per_slice = 1.4
+const pixels_per_slice = 1.8
 
 // The wall is drawn as thin slices, from its foot upward. Nearer paper then hides farther paper
 // with no sorting, however tightly it's folded.

@@ -7,7 +7,7 @@ import ./track { Track }
 pub const slant = 0.78 * pi
 
 const light_from = 1.3 * pi
-const shade_count = 32
+const shade_count = 20
 
 // Which side of the paper shows, and how well it's lit, from 0 to 1.
 pub data Shade { is_front: Bool, light: F64 }
