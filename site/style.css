@@ -6,9 +6,11 @@
   --font-heading: "Iowan Old Style", "Palatino Linotype", Palatino, Charter, Georgia, serif;
   --radius: 10px;
 
-  --desk: light-dark(#f3ecdf, #191714);
+  --desk: light-dark(#f3ecdf, #151311);
   --ink: light-dark(#2c3542, #e9e3d6);
   --fault: light-dark(#c0264e, #ff8fa8);
+  --card: light-dark(#fffefb, #262320);
+  --border: light-dark(#e2dcd0, #433e38);
   --mat: #16483d;
   --paper: #ff6f52;
   --notch: #ffd52e;

@@ -6,7 +6,7 @@ label {
   display: block;
   flex: 1 1 0;
   min-width: 0;
-  padding: 0.3rem;
+  padding: 0.8rem 0.2rem 0.1rem;
   border: 2px solid var(--border);
   border-radius: 12px;
   cursor: pointer;
@@ -20,7 +20,7 @@ label:has(:focus-visible) { outline: 2px solid var(--primary-text); outline-offs
 /* The radio button covers its card, unseen. */
 input { position: absolute; inset: 0; width: 100%; height: 100%; margin: 0; opacity: 0; cursor: inherit }
 
-span { position: absolute; top: 0.1rem; left: 0.4rem; color: var(--muted-foreground); font-size: 0.8rem; font-weight: 700; pointer-events: none }
+span { position: absolute; top: 0; left: 0.4rem; color: var(--muted-foreground); font-size: 0.8rem; font-weight: 700; pointer-events: none }
 svg { display: block; width: 100%; height: clamp(4.5rem, 20vw, 6.2rem) }
 
 path {

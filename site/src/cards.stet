@@ -17,7 +17,7 @@ pub view Cards() {
 }
 
 view Card(index: Size, choice: Choice) {
-  live sketch = Sketch(choice.folds, 170.0)
+  live sketch = Sketch(choice.folds, least_size: 150.0)
   live pin = @sketch.track.along(0, 0.0)
 
   <label>

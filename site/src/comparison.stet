@@ -9,7 +9,7 @@ import ./stages { Strip }
 // The prediction at the stage that the real strip has reached. The arms that should be out are
 // inked in, and each shows how many of the marks would be folded into it.
 pub view Comparison(guess: Strip, opened: FoldCount) {
-  live sketch = Sketch(guess.folds, 230.0)
+  live sketch = Sketch(guess.folds)
   live counts = guess.stage(opened).notch_counts
 
   <svg

@@ -1,5 +1,5 @@
 .bar { display: flex; flex-wrap: wrap; align-items: center; gap: 0.3rem 1rem; margin-bottom: 0.8rem }
-.levels { display: flex; flex: 1 1 40rem; gap: 0.4rem; min-width: 0 }
+.levels { display: flex; flex: 1 1 26rem; gap: 0.4rem; min-width: 0 }
 
 .level {
   display: flex;
@@ -30,8 +30,8 @@ dl div { display: flex; align-items: baseline; gap: 0.4rem }
 dt { color: var(--muted-foreground) }
 dd { margin: 0; font: 700 1.35rem/1 var(--font-heading) }
 
-@media (max-width: 44rem) {
-  .bar { justify-content: space-between; column-gap: 0.2rem }
+@media (max-width: 70rem) {
+  .bar { justify-content: space-between; column-gap: 0.5rem }
   .levels { gap: 0.25rem }
   .level { flex-direction: column; align-items: center; padding-inline: 0; font-size: 0.78rem }
   small { display: none }

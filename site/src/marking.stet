@@ -9,7 +9,7 @@ const reach = pitch / 2.0
 
 // The chosen shape, on which each segment can be marked.
 pub view Marking(folds: List<Turn>) {
-  live sketch = Sketch(folds, 230.0)
+  live sketch = Sketch(folds)
   live count = @sketch.track.segment_count()
 
   // Tab stops at one segment, and the arrow keys walk along the strip from there.

@@ -1,3 +1,4 @@
+import ./confetti { Confetti }
 import ./game
 import ./paper { Paper, Pin }
 import ./ring { Ring }
@@ -32,6 +33,7 @@ pub view Mat() {
           progress={game.instant.progress}
         />
       }
+      if game.round.is_solved() { <Confetti/> }
     </svg>
     <Timeline/>
   </section>

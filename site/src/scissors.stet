@@ -1,7 +1,7 @@
 import ./geometry { Bounds, Point, mix }
 import ./scene { eased, moment_of_cut }
 
-const blade_length = 120.0
+const blade_length = 100.0
 
 // They slide in from the nearer side, close on the `targets`, and slide out again.
 pub view Scissors(targets: [Point], comes_from_left: Bool, progress: F64) {
@@ -18,7 +18,7 @@ pub view Scissors(targets: [Point], comes_from_left: Bool, progress: F64) {
   >
     for flip in [1, -1] {
       <g transform="scale(1 {flip}) rotate({-gape})">
-        <path class="blade" d="M-30,12 L-8,-9 Q60,-13 {blade_length},0 L6,2 L-26,19 Z"/>
+        <path class="blade" d="M-30,12 L-8,-9 Q50,-13 {blade_length},0 L6,2 L-26,19 Z"/>
         <ellipse class="handle" cx="-52" cy="21" rx="25" ry="15" transform="rotate(-10 -52 21)"/>
       </g>
     }

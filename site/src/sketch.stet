@@ -15,7 +15,7 @@ pub const pitch = segment_length * (1.0 + 2.0 * corner_radius)
 pub data Sketch { track: Track, width: F64, height: F64 }
 
 // A small shape gets more margin, so that it isn't blown up to fill its box.
-pub fn Sketch.new(folds: [Turn], least_size: F64) -> Sketch {
+pub fn Sketch.new(folds: [Turn], least_size: F64 = 290.0) -> Sketch {
   line = Track(opened_pose(folds, corner_radius), sharpest: 0.3)
   origin = Point { x: 0.0, y: 0.0 }
   track =

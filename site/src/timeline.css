@@ -32,11 +32,16 @@ button:focus-visible, input:focus-visible { outline: 2px solid var(--notch); out
 .step small { color: inherit; font-size: 0.72rem }
 button.step[aria-current="step"] { color: #10332b; background: #f7ecd4; opacity: 1 }
 
-input { --primary: var(--paper); grid-column: 2; width: 100%; margin: 0 }
+input { grid-column: 2; align-self: center; width: 100%; margin: 0; background: none }
+input::-webkit-slider-runnable-track { background: linear-gradient(#fff6 0 0) center / 100% 3px no-repeat }
+input::-moz-range-track { background: linear-gradient(#fff6 0 0) center / 100% 3px no-repeat }
+input::-webkit-slider-thumb { border-image: none; background: var(--paper); box-shadow: none }
+input::-moz-range-thumb { background: var(--paper) }
 
 @media (max-width: 30rem) {
-  .timeline { column-gap: 0.3rem; padding-inline: 0.4rem }
-  .replay { width: 2.2rem }
+  .timeline { gap: 0.4rem 0.6rem; padding-inline: 0.4rem }
+  .steps { grid-area: 1 / 1 / auto / -1 }
+  .replay { width: 2.4rem; height: 2rem }
   .step { font-size: 0.72rem }
   .step small { font-size: 0.6rem }
 }

@@ -34,6 +34,7 @@ test "a right prediction unfolds a step at a time, with its marks alongside" {
   expect counts(tab, 8) == ["", "1", "1", "", "", "1", "", ""]
   expect verdict(tab) == ["You saw it coming", "8 segments and 3 notches, all just where you said."]
   expect tab.count(css(".ring")) == 0 and tab.count(css(".notch")) == 3
+  expect tab.count(css(".confetti")) == 1
   expect compass(tab, ".shadow path:first-child") == "NENWNESE"
 }
 
@@ -52,7 +53,7 @@ test "a wrong shape stops the strip at the fold that shows it up" {
       "Shape {shape} is what you'd get if {mistake}.",
     ]
     expect tab.value("Move the paper") == clock and tab.is_disabled("Open fold {fold - 1}")
-    expect tab.count(css(".ring")) == 2
+    expect tab.count(css(".ring")) == 2 and tab.count(css(".confetti")) == 0
     tab.close()
   }
 }
