@@ -78,3 +78,16 @@ test "damaged progress is set aside" {
   tab.reload()
   expect stars(tab).sum() == 0 and tab.count(css(".step")) == 5
 }
+
+test "a second try earns nothing, even if another tab has scored in between" {
+  tab = open_game(whelp)
+  predict(tab, "A", [2, 3, 6])
+  unfold(tab)
+  other = open_game("/?strip=hatchling-1")
+  predict(other, "B", [1])
+  unfold(other)
+  tab.click("Try again")
+  tab.click("Shape D")
+  unfold(tab)
+  expect stars(tab) == [1, 0, 0, 0, 0] and streaks(tab) == ["1", "1"]
+}

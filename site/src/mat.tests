@@ -1,5 +1,5 @@
 import test_tabs { css, wait }
-import ./player { open_game, whelp }
+import ./player { open_game, place, whelp }
 
 with test_tabs
 
@@ -60,4 +60,14 @@ test "neither the buttons nor the slider can open the packet early" {
 test "a link that names no strip gets an easy one" {
   tab = open_game("/?strip=kitten-x")
   expect tab.count(css(".step")) == 5
+}
+
+test "the scissors come from the side that they clip" {
+  for (address, is_from_left) in [(whelp, false), ("/?strip=whelp-4", true)] {
+    tab = open_game(address)
+    tab.type("Move the paper", "3500")
+    x = place(tab, css(".scissors")).x
+    expect if is_from_left { x < 250.0 } else { x > 380.0 }
+    tab.close()
+  }
 }

@@ -1,5 +1,6 @@
 import test_tabs { BrowserTab, css }
-import ./player { compass, open_game, whelp }
+import ./player { compass, open_game, place, whelp }
+import ./sketch { pitch }
 
 with test_tabs
 
@@ -12,10 +13,10 @@ fn marked(tab: BrowserTab) -> List<Int> {
 test "each card draws its own shape, and the chosen one is drawn to mark" {
   tab = open_game(whelp)
   expect tab.count(css(".sketch")) == 0
-  for (letter, place, route) in [
+  for (letter, number, route) in [
     ("A", 1, "NESESWSE"), ("B", 2, "NWNESENE"), ("C", 3, "NWSWNWNE"), ("D", 4, "NENWNESE"),
   ] {
-    expect compass(tab, ".cards label:nth-child({place}) path:first-child") == route
+    expect compass(tab, ".cards label:nth-child({number}) path:first-child") == route
     tab.click("Shape {letter}")
     expect compass(tab, ".sketch .line") == route
   }
@@ -42,4 +43,17 @@ test "the arrow keys walk along the strip, and Space and Enter mark it" {
   tab.focus("Segment 1")
   for key in ["left", "right", "space", "down", "enter", "end", "right", "space"] { tab.press(key) }
   expect marked(tab) == [2, 3, 8] and tab.is_focused("Segment 8")
+}
+
+test "each segment's spot is in the middle of that segment" {
+  tab = open_game(whelp)
+  tab.click("Shape D")
+  first = place(tab, "Segment 1")
+  half_squares = List.filled_by(8, segment => {
+    spot = place(tab, "Segment {segment + 1}")
+    (((spot.x - first.x) * 2.0 / pitch).round(), ((first.y - spot.y) * 2.0 / pitch).round())
+  })
+
+  expect half_squares.map(it => it.0) == [0.0, 1.0, 2.0, 1.0, 0.0, 1.0, 2.0, 3.0]
+  expect half_squares.map(it => it.1) == [0.0, 1.0, 2.0, 3.0, 4.0, 5.0, 4.0, 3.0]
 }

@@ -1,5 +1,6 @@
 // What page tests do in a player's place.
 import test_tabs { BrowserTab, css, open_tab, wait }
+import ./geometry { Point }
 
 // This strip is folded right, left and right. It opens to shape D, with notches in segments 2, 3
 // and 6. Shape A has fold 2 reversed, B has folds 2 and 3 swapped, and C has fold 3 reversed.
@@ -42,4 +43,12 @@ pub fn compass(tab: BrowserTab, selector: Str) -> Text {
   }
 
   letters
+}
+
+// Where an element has been moved to by its "translate(x,y)".
+pub fn place(tab: BrowserTab, target: Str) -> Point {
+  transform = tab.attribute(target, "transform") else panic("{target} hasn't been moved")
+  numbers = transform.cut(')').0.replace("translate(", "").replace(",", " ")
+  [x, y] = numbers.words().list().filter_map(word => word.to_float()) else panic("not a point")
+  Point { x, y }
 }

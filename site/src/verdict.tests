@@ -1,5 +1,6 @@
 import test_tabs { BrowserTab, css, wait }
-import ./player { compass, open_game, predict, unfold, verdict, whelp }
+import ./geometry { Point }
+import ./player { compass, open_game, place, predict, unfold, verdict, whelp }
 
 with test_tabs
 
@@ -99,6 +100,34 @@ test "the ring is drawn round the corner that the verdict speaks of" {
   // Shape A spans two squares each way, and its second corner is at the top, in the middle.
   expect number(tab, ".sketch .ring", "cx").abs() < 6.0
     and number(tab, ".sketch .ring", "cy") < -60.0
+}
+
+test "a mark with no notch under it is circled, just where it was made" {
+  tab = open_game("/?strip=whelp-4")
+  predict(tab, "C", [1, 4, 5])
+  spots = [1, 4, 5].map(segment => place(tab, "Segment {segment}"))
+  unfold(tab)
+  expect verdict(tab)[1]
+    == "Your shape is right, but you marked the circled segment, and it has no notch."
+  expect [1, 4, 5].map(arm => place(tab, css(".count[data-arm='{arm}']"))) == spots
+  ring = Point { x: number(tab, ".sketch .ring", "cx"), y: number(tab, ".sketch .ring", "cy") }
+  expect ring.distance_to(spots[0]) < 0.1
+
+  // On the mat, the first segment runs straight up from the pin.
+  expect number(tab, ".mat .ring", "cx").is_near(place(tab, css(".mat .pin")).x, 0.1)
+}
+
+test "each kind of mistake is named" {
+  for (shape, mistake) in [
+    ("B", "the folds had been made in the opposite order"),
+    ("D", "every fold had gone the other way"),
+  ] {
+    tab = open_game("/?strip=whelp-1")
+    predict(tab, shape, [2, 3, 7])
+    unfold(tab)
+    expect verdict(tab)[2] == "Shape {shape} is what you'd get if {mistake}."
+    tab.close()
+  }
 }
 
 test "a second try keeps the prediction, and closes the packet again" {
