@@ -101,6 +101,9 @@ pub fn Round.unfold(edit self) {
 }
 
 pub fn Round.advance(edit self, ticks: Size) {
+  // There's no verdict until the strip has got all the way to its stop.
+  claim if old @phase == :unfolding { (@phase != :unfolding) == @is_at_stop() }
+
   @clock = min(@clock + ticks, @goal)
   if @phase == :unfolding and @clock == @goal { @phase = :judged }
 }
