@@ -28,7 +28,7 @@ Node 22.15 or later to run or test.
 | Each clipped layer makes exactly one notch. | Every puzzle has as many notches as clipped layers, each on a different segment of the strip. | Which segment lies in which layer, against the same model. |
 | Wrong choices come from plausible mistakes. | Each shape in the pool of wrong choices is the real folds with one mistake applied. | What each mistake does, and that a puzzle gets enough choices. |
 | No wrong choice is the answer turned around. | Every puzzle has exactly one right choice, and no other has the answer's turns, read from either end. | That this is the same as being able to rotate one picture onto the other, for every pair of shapes of up to five folds. |
-| Unfolding stops at the first contradiction. | The stage that's found differs from the prediction, and no earlier one does. A right prediction is never stopped, and a wrong shape or mark never gets through. A round's clock stops at that stage, and can't pass it unless the answer is being shown. | Which arms and notches are out at the stages in between, and that the drawing follows the clock. |
+| Unfolding stops at the first contradiction. | The stage that's found differs from the prediction, and no earlier one does. A right prediction is never stopped, and a wrong shape or mark never gets through. A round's clock stops at that stage, and can't pass it unless the answer is being shown. | Which arms and notches are out at the stages in between, which time on the clock belongs to each stage, and that the drawing follows the clock. |
 | Nothing is given away early. | A round's clock can't pass the snip until a shape is chosen and all the marks are down. | That the score doesn't change while the strip is unfolding. |
 
 It's also proved that recording a result never takes away a star or lowers the best streak. All that
