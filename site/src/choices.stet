@@ -7,7 +7,18 @@ pub type Mistake = reversed(fold: Size) | swapped(fold: Size) | backward | mirro
 // A shape, given by the folds that make it. The right answer is the one with no mistake.
 pub data Choice { folds: List<Turn>, mistake: Mistake? }
 
+// Whether the folds that a mistake names are on the strip.
+pub fn Mistake.fits(self, fold_count: Size) -> Bool {
+  match self {
+    :reversed(fold) => fold < fold_count
+    :swapped(fold) => fold < fold_count - 1
+    :backward | :mirrored => true
+  }
+}
+
 pub fn plausible_mistakes(fold_count: Size) -> List<Mistake> {
+  claim every mistake: Mistake { result.has(mistake) == mistake.fits(fold_count) }
+
   var mistakes: List<Mistake> = [:mirrored, :backward]
   for fold in 0..fold_count {
     mistakes.push(:reversed(fold))
@@ -19,7 +30,21 @@ pub fn plausible_mistakes(fold_count: Size) -> List<Mistake> {
 
 // The folds as they're remembered by someone who makes this mistake.
 pub fn misremembered(folds: [Turn], mistake: Mistake) -> List<Turn> {
+  require mistake.fits(folds.size)
+  claim never panics
   claim result.size == folds.size
+
+  // Each mistake does what the verdict says of it, and changes no other fold.
+  claim every i, turn in result {
+    match mistake {
+      :reversed(fold) => (turn != folds[i]) == (i == fold)
+      :swapped(fold) if i == fold => turn == folds[i + 1]
+      :swapped(fold) if i == fold + 1 => turn == folds[i - 1]
+      :swapped(_) => turn == folds[i]
+      :backward => turn == folds[folds.size - 1 - i]
+      :mirrored => turn != folds[i]
+    }
+  }
 
   var wrong: List<Turn> = folds
   match mistake {
@@ -34,7 +59,12 @@ pub fn misremembered(folds: [Turn], mistake: Mistake) -> List<Turn> {
 
 // Whether one opened strip can be turned around on the table to lie on the other. Turning keeps
 // every left and right, so the two match from the same end or from opposite ends.
-pub fn is_same_shape(a: [Turn], b: [Turn]) -> Bool { a == b or a == walked_backward(b) }
+pub fn is_same_shape(a: [Turn], b: [Turn]) -> Bool {
+  claim result
+    == (a.size == b.size and (a == b or every i, turn in a { turn != b[b.size - 1 - i] }))
+
+  a == b or a == walked_backward(b)
+}
 
 // What these mistakes lead to, in order, without any shape that's merely the right answer or an
 // earlier choice turned around.
@@ -43,6 +73,7 @@ pub fn wrong_choices(folds: [Turn], mistakes: [Mistake]) -> List<Choice> {
   claim every choice in result {
     choice.folds.size == folds.size
       and choice.mistake is some(mistake)
+      and mistake.fits(folds.size)
       and choice.folds == misremembered(folds, mistake)
   }
 

@@ -1,6 +1,6 @@
 // Dealing a puzzle. A level and a seed always give the same one, so a link can name it.
 import random { Rng }
-import ./choices { Choice, is_same_shape, plausible_mistakes, wrong_choices }
+import ./choices { Choice, is_same_shape, misremembered, plausible_mistakes, wrong_choices }
 import ./folding { FoldCount, Snip, Turn, creases, notches, segment_count }
 import ./stages { Strip }
 
@@ -35,6 +35,18 @@ pub type Puzzle {
         not is_same_shape(creases(choice.folds), creases(@strip.folds))
       }
   }
+  // Each wrong choice is just what its mistake makes, as the verdict will say.
+  claim every choice in @choices {
+    if choice.mistake is some(mistake) {
+      mistake.fits(@strip.folds.size) and choice.folds == misremembered(@strip.folds, mistake)
+    }
+  }
+  // No two choices are one shape turned around.
+  claim every a, one in @choices {
+    every b, other in @choices {
+      a == b or not is_same_shape(creases(one.folds), creases(other.folds))
+    }
+  }
 
 pub fn deal(level: Level, seed: Size) -> Puzzle {
   var rng = random.stream(seed, Int(level))
@@ -64,6 +76,9 @@ pub fn Puzzle.fold_count(self) -> FoldCount { @strip.folds.size }
 
 // The right answer's place among the choices.
 pub fn Puzzle.answer(self) -> Size {
+  claim result < @choices.size
+  claim every place, choice in @choices { (choice.folds == @strip.folds) == (place == result) }
+
   @choices.find_where(choice => choice.mistake is none) else panic("one choice is right")
 }
 
