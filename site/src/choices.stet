@@ -1,6 +1,6 @@
 // The shapes that a player chooses from. Each wrong one is what the strip would really open to, if
 // it had been folded as someone might misremember.
-import ./folding { Turn, creases, most_folds, walked_backward }
+import ./folding { Turn, creases, creases_tell_the_folds, most_folds, walked_backward }
 
 pub type Mistake = reversed(fold: Size) | swapped(fold: Size) | backward | mirrored
 
@@ -66,6 +66,17 @@ pub fn is_same_shape(a: [Turn], b: [Turn]) -> Bool {
   a == b or a == walked_backward(b)
 }
 
+// The first fold only decides which end of the shape has the pin. Every other fold changes it.
+pub proof fn only_the_first_fold_turns_a_shape_around(a: [Turn], b: [Turn]) {
+  require a.size == b.size and 1 <= a.size <= most_folds
+  claim is_same_shape(creases(a), creases(b)) == (a[1..] == b[1..])
+
+  creases_tell_the_folds(a[1..], b[1..])
+  middle = creases(a[1..]).size
+  prove creases(a)[..middle] == creases(a[1..]) and creases(b)[..middle] == creases(b[1..])
+  prove walked_backward(creases(b))[..middle] == creases(b[1..])
+}
+
 // What these mistakes lead to, in order, without any shape that's merely the right answer or an
 // earlier choice turned around.
 pub fn wrong_choices(folds: [Turn], mistakes: [Mistake]) -> List<Choice> {
@@ -84,6 +95,19 @@ pub fn wrong_choices(folds: [Turn], mistakes: [Mistake]) -> List<Choice> {
     }
   }
 
+  // Nothing is discarded for any other reason.
+  claim every mistake in mistakes {
+    shape = creases(misremembered(folds, mistake))
+    is_same_shape(shape, creases(folds))
+      or any choice in result { is_same_shape(shape, creases(choice.folds)) }
+  }
+
+  // The lemmas below can only speak of shapes that are known to have been worked out.
+  claim every choice in result { creases(choice.folds) returns _ }
+  claim every mistake in mistakes {
+    creases(folds) returns _ and creases(misremembered(folds, mistake)) returns _
+  }
+
   var kept = List<Choice>()
   for mistake in mistakes {
     wrong = misremembered(folds, mistake)
@@ -94,4 +118,47 @@ pub fn wrong_choices(folds: [Turn], mistakes: [Mistake]) -> List<Choice> {
   }
 
   kept
+}
+
+// In whatever order the plausible mistakes are tried, they leave enough shapes for a puzzle.
+pub proof fn there_are_enough_wrong_choices(folds: [Turn], mistakes: [Mistake]) {
+  require 2 <= folds.size <= most_folds
+  require every mistake: Mistake { mistakes.has(mistake) == mistake.fits(folds.size) }
+  claim if wrong_choices(folds, mistakes) returns wrong {
+    if folds.size == 2 { wrong.size == 1 } else { wrong.size >= 3 }
+  }
+
+  if wrong_choices(folds, mistakes) returns wrong {
+    prove every choice in wrong { choice.folds[1..] != folds[1..] } by {
+      only_the_first_fold_turns_a_shape_around(choice.folds, folds)
+    }
+
+    is_offered(folds, mistakes, :reversed(1))
+    if folds.size > 2 {
+      // These three mistakes all differ in the second and third folds.
+      is_offered(folds, mistakes, :reversed(2))
+      is_offered(folds, mistakes, :mirrored)
+    } else if wrong.size > 1 {
+      only_the_first_fold_turns_a_shape_around(wrong[1].folds, wrong[0].folds)
+    }
+  }
+}
+
+proof fn is_offered(folds: [Turn], mistakes: [Mistake], mistake: Mistake) {
+  require 1 <= folds.size <= most_folds and mistakes.has(mistake) and mistake.fits(folds.size)
+  claim if wrong_choices(folds, mistakes) returns wrong {
+    later_folds = misremembered(folds, mistake)[1..]
+    later_folds == folds[1..] or any choice in wrong { choice.folds[1..] == later_folds }
+  }
+
+  mistaken = misremembered(folds, mistake)
+  only_the_first_fold_turns_a_shape_around(mistaken, folds)
+  if wrong_choices(folds, mistakes) returns wrong {
+    prove every choice in wrong {
+      is_same_shape(creases(mistaken), creases(choice.folds))
+        == (mistaken[1..] == choice.folds[1..])
+    } by {
+      only_the_first_fold_turns_a_shape_around(mistaken, choice.folds)
+    }
+  }
 }

@@ -46,6 +46,18 @@ pub fn creases(folds: [Turn]) -> List<Turn> {
   half + [first] + walked_backward(half)
 }
 
+pub proof fn creases_tell_the_folds(a: [Turn], b: [Turn]) {
+  require a.size == b.size <= most_folds
+  claim (creases(a) == creases(b)) == (a == b)
+
+  if a.size > 0 {
+    creases_tell_the_folds(a[1..], b[1..])
+    middle = creases(a[1..]).size
+    prove creases(a)[..middle] == creases(a[1..]) and creases(b)[..middle] == creases(b[1..])
+    prove creases(a)[middle] == a[0] and creases(b)[middle] == b[0]
+  }
+}
+
 // The segment that lies in a layer of the folded packet. Layers are counted from the left.
 pub fn segment_in_layer(folds: [Turn], layer: Size) -> Size {
   require folds.size <= most_folds and layer < segment_count(folds.size)

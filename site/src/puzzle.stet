@@ -1,7 +1,10 @@
 // Dealing a puzzle. A level and a seed always give the same one, so a link can name it.
 import random { Rng }
-import ./choices { Choice, is_same_shape, misremembered, plausible_mistakes, wrong_choices }
-import ./folding { FoldCount, Snip, Turn, creases, notches, segment_count }
+import ./choices {
+  Choice, is_same_shape, misremembered, plausible_mistakes, there_are_enough_wrong_choices,
+  wrong_choices,
+}
+import ./folding { FoldCount, Snip, Turn, creases, most_folds, notches, segment_count }
 import ./stages { Strip }
 
 // At a level that `cuts_inside`, the scissors miss the packet's outer layers.
@@ -25,6 +28,9 @@ pub type Puzzle {
   // The strip has just the notches that the snip makes, and there's at least one.
   claim @snip.layers >= 1 and @snip.skipped + @snip.layers <= segment_count(@strip.folds.size)
   claim @strip.notches == notches(@strip.folds, @snip)
+  // There's a real choice to make. Two folds can only make two shapes.
+  claim @strip.folds.size == @level.folds
+  claim @choices.size == if @level.folds == 2 { 2 } else { 4 }
   // One choice is the right answer, and no other is that answer turned around.
   claim @choices.count(choice => choice.mistake is none) == 1
   claim every choice in @choices {
@@ -64,8 +70,11 @@ fn deal_snip(level: Level, edit rng: Rng) -> Snip {
 }
 
 fn deal_choices(folds: [Turn], edit rng: Rng) -> List<Choice> {
+  proved require 2 <= folds.size <= most_folds
+
   var mistakes = plausible_mistakes(folds.size)
   rng.shuffle(edit mistakes)
+  proof there_are_enough_wrong_choices(folds, mistakes)
   var choices = wrong_choices(folds, mistakes)
   choices.truncate(most_choices - 1)
   choices.insert(rng.below(choices.size + 1), Choice { folds, mistake: none })
