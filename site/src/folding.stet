@@ -58,6 +58,13 @@ pub proof fn creases_tell_the_folds(a: [Turn], b: [Turn]) {
   }
 }
 
+pub proof fn last_folds_make_the_first_creases(folds: [Turn], last: FoldCount) {
+  require last <= folds.size <= most_folds
+  claim creases(folds[folds.size - last..]) == creases(folds)[..segment_count(last) - 1]
+
+  if last < folds.size { last_folds_make_the_first_creases(folds[1..], last) }
+}
+
 // The segment that lies in a layer of the folded packet. Layers are counted from the left.
 pub fn segment_in_layer(folds: [Turn], layer: Size) -> Size {
   require folds.size <= most_folds and layer < segment_count(folds.size)
