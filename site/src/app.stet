@@ -8,9 +8,14 @@ import ./help { Help }
 import ./levels { Levels }
 import ./mat { Mat }
 import ./notebook { Notebook }
+import ./round
+import ./verdict
 import ./workshop { Workshop }
 
 const config = site.Config { base: "./" }
+
+// Whatever is added to the page, only the button that offers the answer can show it.
+claim never uses round.Round.show_answer except [verdict.ShowAnswer]
 
 table Mode | title: Str {
   puzzles  | "Puzzles"

@@ -28,6 +28,11 @@ pub type Puzzle {
   // The strip has just the notches that the snip makes, and there's at least one.
   claim @snip.layers >= 1 and @snip.skipped + @snip.layers <= segment_count(@strip.folds.size)
   claim @strip.notches == notches(@strip.folds, @snip)
+  // The snip misses some layers, and each one that it clips has a notch on a segment of its own.
+  claim @strip.notches.size == @snip.layers and @snip.layers < segment_count(@strip.folds.size)
+  claim every b in 0..@strip.notches.size {
+    every a in 0..b { @strip.notches[a] != @strip.notches[b] }
+  }
   // There's a real choice to make. Two folds can only make two shapes.
   claim @strip.folds.size == @level.folds
   claim @choices.size == if @level.folds == 2 { 2 } else { 4 }

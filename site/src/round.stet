@@ -23,6 +23,10 @@ pub type Round {
   claim if @choice is some(choice) { choice < @puzzle.choices.size }
   claim @marks.all(mark => mark < segment_count(@puzzle.fold_count()))
   claim @marks.size <= @puzzle.snip.layers
+  // No segment is marked twice.
+  claim every b in 0..@marks.size {
+    every a in 0..b { @marks[a] != @marks[b] }
+  }
   claim 0 <= @clock <= @goal <= opened_at(@puzzle.fold_count(), @puzzle.fold_count())
   // Nothing opens before there's a whole prediction, and what's judged is that prediction.
   claim if @phase == :predicting {
@@ -32,9 +36,45 @@ pub type Round {
       and @choice is some(choice)
       and @contradiction == first_contradiction(@puzzle.strip, predicted(@puzzle, choice, @marks))
   }
+  // It passes just when it has the right shape, and its marks are on the notches.
+  claim if @phase != :predicting {
+    (@contradiction is none) == is_right(@puzzle, @choice, @marks)
+  }
   // The unfolding heads for the first contradiction, and only passes it when it's asked to.
   claim if @phase == :unfolding { @goal == stop_for(@puzzle, @contradiction) }
   claim if @phase == :judged { @goal <= stop_for(@puzzle, @contradiction) }
+  // There's no contradiction to show before a prediction is in, and no answer after a right one.
+  claim if @phase == :predicting { @contradiction is none }
+  claim if @phase == :revealed { @contradiction is not none }
+  // Every move goes by `may_follow`, and only asking for the answer shows it.
+  claim every method { may_follow(old self, self) }
+  claim every method except [show_answer] { (@phase == :revealed) == (old @phase == :revealed) }
+
+// How a round may change in one move, whichever move that is.
+spec fn may_follow(before: Round, after: Round) -> Bool {
+  was_wrong = before.phase == :judged and before.contradiction is not none
+  is_retry = was_wrong and after.phase == :predicting
+  is_in_order = match (before.phase, after.phase) {
+    (:predicting, :unfolding) | (:unfolding, :judged) => true
+    (:judged, :revealed) | (:judged, :predicting) => was_wrong
+    else => after.phase == before.phase
+  }
+
+  is_in_order
+    and after.puzzle == before.puzzle
+    and after.is_first_try == (before.is_first_try and not is_retry)
+    and if before.phase != :predicting or after.phase != :predicting {
+      after.choice == before.choice and after.marks == before.marks
+    }
+}
+
+// What a player means by a right prediction, with no mention of stages.
+pub spec fn is_right(puzzle: Puzzle, choice: Size?, marks: [Size]) -> Bool {
+  choice is some(chosen)
+    and chosen < puzzle.choices.size
+    and puzzle.choices[chosen].mistake is none
+    and every segment: Size { marks.has(segment) == puzzle.strip.notches.has(segment) }
+}
 
 fn predicted(puzzle: Puzzle, choice: Size, marks: [Size]) -> Strip {
   Strip { folds: puzzle.choices[choice].folds, notches: marks }
@@ -46,6 +86,9 @@ fn stop_for(puzzle: Puzzle, contradiction: Contradiction?) -> Int {
 
 // A round begins by playing the folds and the snip.
 pub fn Round.new(take puzzle: Puzzle) -> Round {
+  claim result.phase == :predicting and result.is_first_try and result.puzzle == puzzle
+  claim result.choice is none and result.marks.is_empty()
+
   Round { goal: opened_at(puzzle.fold_count(), 0), puzzle }
 }
 
@@ -76,11 +119,20 @@ pub fn Round.limit(self) -> Int {
 
 // The marks stay on the same segments, so a wrong shape can be mended by itself.
 pub fn Round.choose(edit self, choice: Size) {
+  claim if @phase == :predicting and choice < @puzzle.choices.size { @choice == choice }
+  claim @marks == old @marks
+
   if @phase == :predicting and choice < @puzzle.choices.size { @choice = choice }
 }
 
 // Once all the marks are down, another press moves the oldest.
 pub fn Round.toggle_mark(edit self, segment: Size) {
+  claim if @phase == :predicting and segment < segment_count(@puzzle.fold_count()) {
+    @marks.has(segment) != (old @marks).has(segment)
+  }
+
+  claim @choice == old @choice
+
   if @phase != :predicting or segment >= segment_count(@puzzle.fold_count()) { return }
   if @marks.find(segment) is some(at) {
     _ = @marks.remove(at)
@@ -92,6 +144,10 @@ pub fn Round.toggle_mark(edit self, segment: Size) {
 }
 
 pub fn Round.unfold(edit self) {
+  claim if old @phase == :predicting {
+    (@phase == :unfolding) == (@choice is not none and @marks.size == @puzzle.snip.layers)
+  }
+
   if not @can_unfold() { return }
   guess = @prediction() else return
   @contradiction = first_contradiction(@puzzle.strip, guess)
@@ -103,6 +159,7 @@ pub fn Round.unfold(edit self) {
 pub fn Round.advance(edit self, ticks: Size) {
   // There's no verdict until the strip has got all the way to its stop.
   claim if old @phase == :unfolding { (@phase != :unfolding) == @is_at_stop() }
+  claim @clock == min(old @clock + ticks, old @goal) and @goal == old @goal
 
   @clock = min(@clock + ticks, @goal)
   if @phase == :unfolding and @clock == @goal { @phase = :judged }
@@ -118,12 +175,24 @@ pub fn Round.play(edit self, from: Size, to: Size) {
 }
 
 pub fn Round.show_answer(edit self) {
+  claim if old @phase == :judged and @contradiction is not none {
+    @phase == :revealed and @goal == opened_at(@puzzle.fold_count(), @puzzle.fold_count())
+  } else {
+    identical(self, old self)
+  }
+
   if @phase != :judged or @is_solved() { return }
   @phase = :revealed
   @goal = stop_for(@puzzle, none)
 }
 
 pub fn Round.retry(edit self) {
+  claim if old @phase == :judged and old @contradiction is not none {
+    @phase == :predicting and not @is_first_try
+  } else {
+    identical(self, old self)
+  }
+
   if @phase != :judged or @is_solved() { return }
   @phase = :predicting
   @is_first_try = false

@@ -77,7 +77,7 @@ view Actions() {
   <div class="row">
     if game.round.phase == :judged and not game.round.is_solved() {
       <button class="primary" on.click={game.retry()}>"Try again"</button>
-      <button on.click={game.show_answer()}>"Show the answer"</button>
+      <ShowAnswer/>
       <button class="ghost" on.click={game.next_strip(level)}>"Next strip"</button>
     } else if game.round.is_solved() and game.progress.level_after(level) is some(harder) {
       <button class="primary" on.click={game.next_strip(harder)}>"On to {harder.title}"</button>
@@ -86,4 +86,9 @@ view Actions() {
       <button class="primary" on.click={game.next_strip(level)}>"Next strip"</button>
     }
   </div>
+}
+
+// This is a view of its own so that a claim in app.stet can name it.
+pub view ShowAnswer() {
+  <button on.click={game.show_answer()}>"Show the answer"</button>
 }
