@@ -4,7 +4,7 @@ import storage
 import ./progress { Progress }
 import ./puzzle { Level, Puzzle, deal, from_code }
 import ./round { Round }
-import ./steps { Instant, instant_at, ticks_per_step }
+import ./steps { Instant, ticks_per_step }
 
 const step_milliseconds = 1400.0
 
@@ -14,7 +14,7 @@ pub var round = Round(first_puzzle())
 
 // For someone who has asked for less motion, the paper jumps from one step to the next.
 var skips_motion = false
-live exact_instant = instant_at(@round.puzzle.fold_count(), @round.clock)
+live exact_instant = @round.instant()
 
 pub live instant = if @skips_motion and @round.is_moving() {
   Instant { ..@exact_instant, progress: @exact_instant.progress.round() }
@@ -22,7 +22,7 @@ pub live instant = if @skips_motion and @round.is_moving() {
   @exact_instant
 }
 
-pub live shown_contradiction = if @round.is_at_stop() { @round.contradiction } else { none }
+pub live shown_contradiction = @round.shown_contradiction()
 
 // A result is saved as soon as it's settled, but the score on show mustn't give it away.
 var progress_before_unfolding = Progress {}

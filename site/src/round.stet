@@ -2,7 +2,7 @@
 import ./folding { FoldCount, segment_count }
 import ./puzzle { Puzzle }
 import ./stages { Contradiction, Strip, first_contradiction }
-import ./steps { opened_at, ticks_per_step }
+import ./steps { Instant, instant_at, opened_at, ticks_per_step }
 
 // A prediction is `judged` when the unfolding has stopped, and `revealed` if it was wrong and the
 // player has asked to see the rest.
@@ -103,10 +103,43 @@ pub fn Round.can_unfold(self) -> Bool {
 
 // How many folds have finished opening.
 pub fn Round.opened(self) -> FoldCount {
+  claim result <= @puzzle.fold_count()
+    and @clock < opened_at(@puzzle.fold_count(), result) + ticks_per_step
+  claim result == 0 or opened_at(@puzzle.fold_count(), result) <= @clock
+
   max(@clock - opened_at(@puzzle.fold_count(), 0), 0) / ticks_per_step
 }
 
+// The step that the strip is drawn in.
+pub fn Round.instant(self) -> Instant {
+  claim never panics
+
+  // No fold is seen to open before there's a prediction, nor any past the one that contradicts it,
+  // unless the answer has been asked for.
+  claim if result.step is :open(fold) {
+    @phase != :predicting
+      and if @phase != :revealed and @contradiction is some(found) {
+        @puzzle.fold_count() - fold <= found.opened
+      }
+  }
+
+  instant_at(@puzzle.fold_count(), @clock)
+}
+
 pub fn Round.is_at_stop(self) -> Bool { @clock == stop_for(@puzzle, @contradiction) }
+
+// The contradiction to circle. That's only while the strip is at its stage, where the place is out.
+pub fn Round.shown_contradiction(self) -> Contradiction? {
+  claim result
+    == if @contradiction is some(found)
+        and @clock == opened_at(@puzzle.fold_count(), found.opened) {
+          @contradiction
+        } else {
+          none
+        }
+
+  if @is_at_stop() { @contradiction } else { none }
+}
 
 // The latest time that the player may see.
 pub fn Round.limit(self) -> Int {

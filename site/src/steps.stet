@@ -8,6 +8,11 @@ pub const ticks_per_step = 1000
 pub type Step = fold(Size) | snip | open(Size)
 
 pub fn all_steps(fold_count: FoldCount) -> List<Step> {
+  claim result.size == 2 * fold_count + 1 and result[fold_count] == :snip
+  claim every fold in 0..fold_count {
+    result[fold] == :fold(fold) and result[2 * fold_count - fold] == :open(fold)
+  }
+
   folding = List.filled_by(fold_count, fold => Step.fold(fold))
   opening = List.filled_by(fold_count, fold => Step.open(fold)).reversed()
   folding + [Step.snip] + opening
@@ -22,6 +27,23 @@ pub fn opened_at(fold_count: FoldCount, opened: FoldCount) -> Size {
 pub data Instant { index: Size, step: Step, progress: F64 }
 
 pub fn instant_at(fold_count: FoldCount, clock: Int) -> Instant {
+  require 0 <= clock <= opened_at(fold_count, fold_count)
+  claim never panics
+
+  // Up to the time for a stage, only the folds that it opens have begun to. At that time, the step
+  // is the one that makes it.
+  claim every opened in 0..=fold_count {
+    if clock <= opened_at(fold_count, opened) and result.step is :open(fold) {
+      fold_count - opened <= fold < fold_count
+    }
+  }
+
+  claim every opened in 0..=fold_count {
+    if clock == opened_at(fold_count, opened) {
+      result.step == if opened == 0 { :snip } else { :open(fold_count - opened) }
+    }
+  }
+
   index = max(clock - 1, 0) / ticks_per_step
   progress = F64(clock - index * ticks_per_step) / F64(ticks_per_step)
   Instant { index, step: all_steps(fold_count)[index], progress }
