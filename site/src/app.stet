@@ -8,6 +8,7 @@ import ./help { Help }
 import ./levels { Levels }
 import ./mat { Mat }
 import ./notebook { Notebook }
+import ./progress
 import ./round
 import ./verdict
 import ./workshop { Workshop }
@@ -16,6 +17,10 @@ const config = site.Config { base: "./" }
 
 // Whatever is added to the page, only the button that offers the answer can show it.
 claim never uses round.Round.show_answer except [verdict.ShowAnswer]
+
+// And there's no other way to change the saved score.
+claim never uses Storage.set except [game.record_result, game.remember_level]
+claim never uses progress.Progress.record except [game.unfold]
 
 table Mode | title: Str {
   puzzles  | "Puzzles"

@@ -8,7 +8,7 @@ import ./steps { Instant, ticks_per_step }
 
 const step_milliseconds = 1400.0
 
-live saved = storage.slot("progress", Progress {})
+live saved = storage.slot("progress", Progress())
 
 pub var round = Round(first_puzzle())
 
@@ -25,7 +25,7 @@ pub live instant = if @skips_motion and @round.is_moving() {
 pub live shown_contradiction = @round.shown_contradiction()
 
 // A result is saved as soon as it's settled, but the score on show mustn't give it away.
-var progress_before_unfolding = Progress {}
+var progress_before_unfolding = Progress()
 
 pub live progress = if @round.phase == :unfolding {
   @progress_before_unfolding
@@ -44,11 +44,13 @@ pub fn start(level: Level) {
   var next = deal(level, random_seed())
   while next.strip == @round.puzzle.strip { next = deal(level, random_seed()) }
   @round = Round(next)
-  @saved.change(it => it.level = level)
+  remember_level(level)
 
   // The address shouldn't go on naming a strip that's gone.
   if router.query("strip") is not none { router.replace("?") }
 }
+
+fn remember_level(level: Level) { @saved.change(it => it.move_to(level)) }
 
 pub fn next_strip(level: Level) {
   start(level)
@@ -66,14 +68,13 @@ pub fn unfold() {
   if not @round.can_unfold() { return }
   @progress_before_unfolding = @saved.value
   @round.unfold()
-  if @round.is_first_try { record_result() }
+  record_result()
   look_at_mat()
 }
 
 fn record_result() {
-  (level, code) = (@round.puzzle.level, @round.puzzle.code())
-  is_right = @round.contradiction is none
-  @saved.change(it => it.record(level, code, is_right))
+  played = copy @round
+  @saved.change(it => it.record(played))
 }
 
 pub fn retry() {

@@ -1,51 +1,71 @@
 // What's remembered between visits. Only the first try at a strip counts.
 import json { Json }
 import ./puzzle { Level }
+import ./round { Round, is_right }
 
 pub const most_stars = 3
 
 pub type Stars = Int where 0 <= it <= most_stars
 
-pub data Progress {
-  level: Level = :hatchling,
+pub type Progress {
+  pub readonly level: Level = :hatchling,
 
   // These are kept by the level's name.
   stars: Map<Text, Stars> = Map(),
-  streak: Size = 0,
-  best_streak: Size = 0,
+  pub readonly streak: Size = 0,
+  pub readonly best_streak: Size = 0,
 
   // A link can be opened again, but its strip shouldn't score each time.
   last_scored: Text = "",
 }
+  // Nothing but a round's result changes the score.
+  claim every method except [record] { identical(self, Progress { ..old self, level: @level }) }
 
-Progress is Json
+pub Progress is Json
+
+pub fn Progress.new() -> Progress { Progress {} }
 
 pub fn Progress.stars_at(self, level: Level) -> Stars { @stars.get(level.name) else 0 }
 
-pub fn Progress.record(edit self, level: Level, code: Str, is_right: Bool) {
-  // A miss ends the streak, but never takes away what was earned.
+pub fn Progress.move_to(edit self, level: Level) { @level = level }
+
+// Scores a round that has just begun to unfold.
+pub fn Progress.record(edit self, round: Round) {
+  spec counts =
+    round.phase == :unfolding and round.is_first_try and round.puzzle.code() != old @last_scored
+  spec is_earned = counts and is_right(round.puzzle, round.choice, round.marks)
+
+  // A second try changes nothing, and nor does the strip that was scored last.
+  claim if counts { @last_scored == round.puzzle.code() } else { identical(self, old self) }
+
+  // A right first try earns one star, at its own level, and adds one to the streak. A miss ends it.
+  claim every level: Level {
+    earned = if is_earned and level == round.puzzle.level { 1 } else { 0 }
+    @stars_at(level) == min(old @stars_at(level) + earned, most_stars)
+  }
+
+  claim if counts {
+    @streak == (if is_earned { old @streak + 1 } else { 0 })
+      and @best_streak == max(old @best_streak, @streak)
+  }
+
+  // Nothing that was earned is ever taken away, and a wrong prediction never gains anything.
   claim every other: Level { @stars_at(other) >= old @stars_at(other) }
   claim @best_streak >= old @best_streak
+  claim if not is_right(round.puzzle, round.choice, round.marks) {
+    identical(@stars, old @stars) and @streak <= old @streak and @best_streak == old @best_streak
+  }
 
-  if code == @last_scored { return }
+  (level, code) = (round.puzzle.level, round.puzzle.code())
+  if round.phase != :unfolding or not round.is_first_try or code == @last_scored { return }
   @last_scored = code
-  @streak = if is_right { @streak + 1 } else { 0 }
+  is_passed = round.contradiction is none
+  @streak = if is_passed { @streak + 1 } else { 0 }
   @best_streak = max(@best_streak, @streak)
-  if is_right { @stars[level.name] = min(@stars_at(level) + 1, most_stars) }
+  if is_passed { @stars[level.name] = min(@stars_at(level) + 1, most_stars) }
 }
 
 // The level to move up to, once this one has all its stars.
 pub fn Progress.level_after(self, level: Level) -> Level? {
   if @stars_at(level) < most_stars { none } else { Level.all.get(Int(level) + 1) }
-}
-
-test "stars stop at three, and a miss ends the streak but not the best one" {
-  var progress = Progress {}
-  for code in ["a", "b", "b"] { progress.record(:whelp, code, true) }
-  expect progress.stars_at(:whelp) == 2 and progress.level_after(:whelp) is none
-  for code in ["c", "d"] { progress.record(:whelp, code, true) }
-  progress.record(:drake, "e", false)
-  expect progress.stars_at(:whelp) == 3 and progress.stars_at(:drake) == 0
-  expect progress.streak == 0 and progress.best_streak == 4
-  expect progress.level_after(:whelp) == Level.drake
 }
