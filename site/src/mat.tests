@@ -1,5 +1,5 @@
 import test_tabs { css, wait }
-import ./player { open_game, place, whelp }
+import ./player { arrow_on, open_game, place, whelp }
 
 with test_tabs
 
@@ -69,5 +69,12 @@ test "the scissors come from the side that they clip" {
     x = place(tab, css(".scissors")).x
     expect if is_from_left { x < 250.0 } else { x > 380.0 }
     tab.close()
+  }
+}
+
+test "the arrow on each fold's button points the way that it folds" {
+  tab = open_game(whelp)
+  for (fold, way) in [(1, "right"), (2, "left"), (3, "right")] {
+    expect arrow_on(tab, "[aria-label='Fold {fold} {way}']") == way
   }
 }

@@ -1,5 +1,5 @@
 import test_tabs { BrowserTab, css, wait }
-import ./player { compass, open_game, predict, verdict, whelp }
+import ./player { arrow_on, compass, open_game, predict, verdict, whelp }
 
 with test_tabs
 
@@ -63,4 +63,18 @@ test "a puzzle waits while the player is away, and doesn't hear its keys" {
   tab.press("u")
   wait(6s)
   expect verdict(tab)[0] == "You saw it coming"
+}
+
+test "the arrows point the way that each fold goes, or would go" {
+  tab = open_workshop()
+  tab.click("Flat strip")
+  for (place, way) in [(1, "left"), (2, "right")] {
+    button = ".row .primary:nth-child({place})"
+    expect tab.texts(css(button)) == ["Fold {way}"] and arrow_on(tab, button) == way
+    tab.click(css(button))
+    expect arrow_on(tab, "[aria-label='Reverse fold {place}, now {way}']") == way
+  }
+
+  tab.click("Reverse fold 1, now left")
+  expect arrow_on(tab, ".fold:first-child") == "right"
 }
