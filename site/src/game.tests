@@ -1,0 +1,214 @@
+// Random play at every level. After each move, the page is compared with a plain model of a game.
+import random
+import test_tabs { BrowserTab, css, wait }
+import ./folding { segment_count }
+import ./player { open_game, verdict }
+import ./stages { Strip, first_contradiction }
+
+with test_tabs
+
+type Move =
+  | choose_any
+  | choose_right
+  | mark_any
+  | mark_right
+  | mark_until_full
+  | unfold
+  | wait
+  | seek
+  | replay
+  | retry
+  | show_answer
+  | new_strip
+  | reload
+  | look_away
+
+type Status = predicting | unfolding | stopped | solved | revealed
+
+data Score { stars: Int = 0, streak: Int = 0, best: Int = 0 }
+
+data Model {
+  puzzle: Puzzle,
+  status: Status = :predicting,
+  choice: Size? = none,
+  marks: List<Size> = [],
+  tries: Int = 0,
+
+  // How many folds the latest prediction lets open, if it's wrong.
+  stop: Int? = none,
+  score: Score = Score {},
+  score_on_show: Score = Score {},
+  last_scored: Text = "",
+}
+
+fn Model.is_ready(self) -> Bool {
+  @status == :predicting and @choice is not none and @marks.size == @puzzle.snip.layers
+}
+
+fn Model.latest_time(self) -> Int {
+  folds = @puzzle.level.folds
+  opened = match @status {
+    :predicting => 0
+    :revealed => folds
+    else => @stop else folds
+  }
+
+  1000 * (folds + 1 + opened)
+}
+
+fn Model.choose(edit self, tab: BrowserTab, choice: Size) {
+  tab.press(["a", "b", "c", "d"][choice])
+  if @status == :predicting and choice < @puzzle.choices.size { @choice = choice }
+}
+
+fn Model.can_mark(self) -> Bool { @status == :predicting and @choice is not none }
+
+fn Model.mark(edit self, tab: BrowserTab, segment: Size) {
+  tab.click("Segment {segment + 1}")
+  others = @marks.filter(mark => mark != segment)
+  @marks = if @marks.has(segment) { others } else { others + [segment] }
+  if @marks.size > @puzzle.snip.layers { @marks = @marks[1..] }
+}
+
+fn Model.unfold(edit self, tab: BrowserTab) {
+  tab.press("u")
+  if not @is_ready() { return }
+  folds = @puzzle.choices[@choice else panic("it's ready")].folds
+  @stop = first_contradiction(@puzzle.strip, Strip { folds, notches: @marks })?.opened
+  @status = :unfolding
+  @tries += 1
+  if @tries > 1 or @last_scored == @puzzle.code() { return }
+  @last_scored = @puzzle.code()
+  @score = if @stop is none {
+    streak = @score.streak + 1
+    Score { stars: min(@score.stars + 1, 3), streak, best: max(@score.best, streak) }
+  } else {
+    Score { ..@score, streak: 0 }
+  }
+}
+
+fn Model.start_over(edit self, take puzzle: Puzzle) {
+  self = Model { puzzle, score: @score, last_scored: @last_scored }
+}
+
+fn Model.play(edit self, tab: BrowserTab, move: Move, edit rng: random.Rng) {
+  segments = segment_count(@puzzle.level.folds)
+  match move {
+    :choose_any => @choose(tab, rng.below(4))
+    :choose_right => @choose(tab, @puzzle.answer())
+    :mark_any => if @can_mark() { @mark(tab, rng.below(segments)) }
+    :mark_right => while @can_mark()
+        and @puzzle.strip.notches.first_where(it => not @marks.has(it)) is some(segment) {
+      @mark(tab, segment)
+    }
+    :mark_until_full => while @can_mark() and not @is_ready() { @mark(tab, rng.below(segments)) }
+    :unfold => @unfold(tab)
+    :wait => {
+      wait(10s)
+      if @status == :unfolding {
+        @status = if @stop is none { :solved } else { :stopped }
+        expect tab.value("Move the paper") == "{@latest_time()}"
+      }
+    }
+    :seek => if @status != :unfolding {
+      time = 500 * rng.below(4 * @puzzle.level.folds + 3)
+      tab.type("Move the paper", "{time}")
+      expect tab.value("Move the paper") == "{min(time, @latest_time())}"
+    }
+    :replay => tab.press("r")
+    :retry => if @status == :stopped {
+      tab.click("Try again")
+      @status = :predicting
+    }
+    :show_answer => if @status == :stopped {
+      tab.click("Show the answer")
+      @status = :revealed
+
+      // The paper sets off at once, but the slider is too coarse to show its first few ticks.
+      wait(400ms)
+    }
+    :new_strip => {
+      tab.press("n")
+      tab.click("Share")
+      code = (tab.copied() else "").cut('=').1 else ""
+      @start_over(from_code(code) else panic("the link doesn't name a strip"))
+    }
+    :reload => {
+      tab.visit("/?strip={@puzzle.code()}")
+      @start_over(copy @puzzle)
+    }
+    :look_away => for mode in ["Fold your own", "Puzzles"] { tab.click(mode) }
+  }
+
+  if @status != :unfolding { @score_on_show = @score }
+}
+
+fn Model.expect_on(self, tab: BrowserTab) {
+  Score { stars, streak, best } = @score_on_show
+  earned = Level.all.map(level => "★".repeat(if level == @puzzle.level { stars } else { 0 }))
+  expect tab.texts(css(".earned")) == earned
+  expect tab.texts(css("dd")) == ["{streak}", "{best}"]
+
+  time = tab.value("Move the paper").to_int() else panic("the slider has no number")
+  expect time <= @latest_time()
+  is_circled = @status != :predicting
+    and @stop is some(opened)
+    and time == 1000 * (@puzzle.level.folds + 1 + opened)
+  expect tab.count(css(".ring")) == if is_circled { 2 } else { 0 }
+  expect tab.is_visible("Show the answer") == (@status == :stopped)
+  expect verdict(tab).first() == @heading()
+  if @status != :predicting { return }
+
+  expect tab.is_enabled("Unfold it") == @is_ready()
+  expect tab.count(css("input:checked")) == if @choice is none { 0 } else { 1 }
+  if @choice is some(choice) {
+    expect tab.is_checked("Shape {["A", "B", "C", "D"][choice]}")
+  }
+
+  expect tab.count(css("[aria-checked=true]")) == @marks.size
+  for mark in @marks {
+    expect tab.attribute("Segment {mark + 1}", "aria-checked") == "true"
+  }
+}
+
+fn Model.heading(self) -> Text? {
+  match @status {
+    :predicting => none
+    :unfolding => "Unfolding…"
+    :stopped => "Stopped as fold {@puzzle.level.folds + 1 - try @stop} opened"
+    :solved => if @tries == 1 { "You saw it coming" } else { "That's the one" }
+    :revealed => "It opens to shape {["A", "B", "C", "D"][@puzzle.answer()]}"
+  }
+}
+
+// Moves that are wholly random would seldom finish a prediction, so most of them carry a game on.
+fn Model.likely_moves(self) -> List<Move> {
+  match @status {
+    :predicting if @choice is none => [:choose_any, :choose_any, :choose_right]
+    :predicting if not @is_ready() => [:mark_right, :mark_right, :mark_until_full]
+    :predicting if @tries == 0 => [:unfold]
+    :predicting => [:unfold, :choose_right, :mark_right]
+    :unfolding => [:wait]
+    :stopped => [:retry, :retry, :show_answer, :seek]
+    :solved | :revealed => [:new_strip, :new_strip, :seek]
+  }
+}
+
+test "whatever is played, the page agrees with a plain model" {
+  set_time_limit(120s)
+  level = each(Level.all)
+  var rng = random.new(Int(level))
+  var model = Model { puzzle: deal(level, 1) }, headings = Set<Text>()
+  tab = open_game("/?strip={model.puzzle.code()}")
+  for _ in 0..250 {
+    moves: List<Move> = if rng.chance(0.3) { Move.all } else { model.likely_moves() }
+    model.play(tab, moves[rng.below(moves.size)], edit rng)
+    model.expect_on(tab)
+    headings.add(model.heading() else "")
+  }
+
+  // The play came to every kind of ending.
+  for ending in ["You saw it coming", "That's the one", "Stopped", "It opens to"] {
+    expect headings.any(heading => heading.starts_with(ending))
+  }
+}
