@@ -1,5 +1,6 @@
 import test_tabs { css, open_tab, role, wait }
-import ./player { open_game, predict, verdict, whelp }
+import ./player { open_game, predict, unfold, verdict, whelp }
+import ./puzzle { Level }
 
 with test_tabs
 
@@ -82,6 +83,22 @@ test "the hardest level fits a phone, and the mat comes into view to unfold" {
 }
 
 test "nothing panics, whatever is pressed" {
+  set_time_limit(5m)
+  open_game("/?strip={each(Level.all).name}-1").run_random_steps(80)
+}
+
+// Random presses seldom finish a prediction, so these start further on.
+test "nothing panics, whatever is pressed after a wrong verdict or a right one" {
   set_time_limit(120s)
-  open_game("/?strip=hatchling-1").run_random_steps(80)
+  tab = open_game("/?strip=dragon-1")
+  predict(tab, each("A", "B"), [3, 6, 22, 27])
+  unfold(tab)
+  tab.run_random_steps(40)
+}
+
+test "nothing panics, whatever is pressed at the folding table" {
+  set_time_limit(120s)
+  tab = open_game(whelp)
+  for button in ["Fold your own", "Alternating"] { tab.click(button) }
+  tab.run_random_steps(40)
 }

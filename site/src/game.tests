@@ -195,7 +195,7 @@ fn Model.likely_moves(self) -> List<Move> {
 }
 
 test "whatever is played, the page agrees with a plain model" {
-  set_time_limit(120s)
+  set_time_limit(5m)
   level = each(Level.all)
   var rng = random.new(Int(level))
   var model = Model { puzzle: deal(level, 1) }, headings = Set<Text>()

@@ -45,8 +45,8 @@ pub fn compass(tab: BrowserTab, selector: Str) -> Text {
   letters
 }
 
-// Which way the arrow on a button points, going by its head. The two heads are a "<" whose tip is at
-// x = 4 and a ">" whose tip is at x = 20, in a box that's 24 across.
+// Which way the arrow on a button points, going by its head. The two heads are a "<" whose tip is
+// at x = 4 and a ">" whose tip is at x = 20, in a box that's 24 across.
 pub fn arrow_on(tab: BrowserTab, selector: Str) -> Text {
   path = tab.attribute(css("{selector} svg path"), "d") else panic("{selector} has no icon")
   if path.contains("M9 14 4 9l5-5") { return "left" }
