@@ -147,6 +147,9 @@ fn Model.expect_on(self, tab: BrowserTab) {
   Score { stars, streak, best } = @score_on_show
   earned = Level.all.map(level => "★".repeat(if level == @puzzle.level { stars } else { 0 }))
   expect tab.texts(css(".earned")) == earned
+  expect (tab.attribute(@puzzle.level.title, "aria-description") else "").ends_with(
+    "{stars} of 3 stars"
+  )
   expect tab.texts(css("dd")) == ["{streak}", "{best}"]
 
   time = tab.value("Move the paper").to_int() else panic("the slider has no number")
@@ -157,6 +160,18 @@ fn Model.expect_on(self, tab: BrowserTab) {
   expect tab.count(css(".ring")) == if is_circled { 2 } else { 0 }
   expect tab.is_visible("Show the answer") == (@status == :stopped)
   expect verdict(tab).first() == @heading()
+
+  // Neither a color nor confetti gives the verdict away before it's spoken.
+  expect tab.count(css(".verdict.solved, .confetti")) == if @status == :solved { 2 } else { 0 }
+  expect tab.count(css(".verdict.stopped")) == if @status == :stopped { 1 } else { 0 }
+  may_move_up = @status == :solved and stars == 3 and @puzzle.level != :dragon
+  expect tab.texts(css(".verdict button")).any(label => label.starts_with("On to")) == may_move_up
+
+  // Once they're cut, the notches are there at every stage.
+  if time >= 1000 * (@puzzle.level.folds + 1) {
+    expect tab.count(css(".mat .notch")) == @puzzle.snip.layers
+  }
+
   if @status != :predicting { return }
 
   expect tab.is_enabled("Unfold it") == @is_ready()

@@ -78,3 +78,13 @@ test "the arrow on each fold's button points the way that it folds" {
     expect arrow_on(tab, "[aria-label='Fold {fold} {way}']") == way
   }
 }
+
+test "a tab that was hidden doesn't miss a fold" {
+  tab = open_game(whelp)
+  wait(600ms)
+  tab.hide()
+  wait(1m)
+  tab.show()
+  wait(400ms)
+  expect tab.texts(css(".caption")) == ["Fold 1 swings right, making 2 layers."]
+}

@@ -117,6 +117,14 @@ test "a mark with no notch under it is circled, just where it was made" {
   expect number(tab, ".mat .ring", "cx").is_near(place(tab, css(".mat .pin")).x, 0.1)
 }
 
+test "the prediction shows the player's own marks, and not where the notches really are" {
+  tab = open_game(whelp)
+  predict(tab, "D", [1, 4, 8])
+  spots = [1, 4, 8].map(segment => place(tab, "Segment {segment}"))
+  tab.click("Unfold it")
+  expect [1, 2, 3].map(mark => place(tab, css(".to-come circle:nth-of-type({mark})"))) == spots
+}
+
 test "each kind of mistake is named" {
   for (shape, mistake) in [
     ("B", "the folds had been made in the opposite order"),
