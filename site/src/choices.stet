@@ -72,9 +72,6 @@ pub proof fn only_the_first_fold_turns_a_shape_around(a: [Turn], b: [Turn]) {
   claim is_same_shape(creases(a), creases(b)) == (a[1..] == b[1..])
 
   creases_tell_the_folds(a[1..], b[1..])
-  middle = creases(a[1..]).size
-  prove creases(a)[..middle] == creases(a[1..]) and creases(b)[..middle] == creases(b[1..])
-  prove walked_backward(creases(b))[..middle] == creases(b[1..])
 }
 
 // What these mistakes lead to, in order, without any shape that's merely the right answer or an
@@ -153,12 +150,4 @@ proof fn is_offered(folds: [Turn], mistakes: [Mistake], mistake: Mistake) {
 
   mistaken = misremembered(folds, mistake)
   only_the_first_fold_turns_a_shape_around(mistaken, folds)
-  if wrong_choices(folds, mistakes) returns wrong {
-    prove every choice in wrong {
-      is_same_shape(creases(mistaken), creases(choice.folds))
-        == (mistaken[1..] == choice.folds[1..])
-    } by {
-      only_the_first_fold_turns_a_shape_around(mistaken, choice.folds)
-    }
-  }
 }

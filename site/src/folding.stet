@@ -50,12 +50,7 @@ pub proof fn creases_tell_the_folds(a: [Turn], b: [Turn]) {
   require a.size == b.size <= most_folds
   claim (creases(a) == creases(b)) == (a == b)
 
-  if a.size > 0 {
-    creases_tell_the_folds(a[1..], b[1..])
-    middle = creases(a[1..]).size
-    prove creases(a)[..middle] == creases(a[1..]) and creases(b)[..middle] == creases(b[1..])
-    prove creases(a)[middle] == a[0] and creases(b)[middle] == b[0]
-  }
+  if a.size > 0 { creases_tell_the_folds(a[1..], b[1..]) }
 }
 
 pub proof fn last_folds_make_the_first_creases(folds: [Turn], last: FoldCount) {
