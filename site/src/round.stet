@@ -55,7 +55,8 @@ spec fn may_follow(before: Round, after: Round) -> Bool {
   was_wrong = before.phase == :judged and before.contradiction is not none
   is_retry = was_wrong and after.phase == :predicting
   is_in_order = match (before.phase, after.phase) {
-    (:predicting, :unfolding) | (:unfolding, :judged) => true
+    (:predicting, :unfolding) => true
+    (:unfolding, :judged) => after.clock == stop_for(after.puzzle, after.contradiction)
     (:judged, :revealed) | (:judged, :predicting) => was_wrong
     else => after.phase == before.phase
   }
