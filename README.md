@@ -25,15 +25,28 @@ Node 22.15 or later to run or test.
 | Rule | Proved | Only tested |
 |-|-|-|
 | Every fold doubles the segments. | One more fold gives twice as many, up to ten folds. | Which way each crease turns. It's compared with a model that folds piles of paper, for every order of up to seven folds. |
-| Each clipped layer makes exactly one notch. | Every puzzle has as many notches as clipped layers, each on a different segment of the strip. | Which segment lies in which layer, against the same model. |
-| Wrong choices come from plausible mistakes. | Each shape in the pool of wrong choices is the real folds with one mistake applied. | What each mistake does, and that a puzzle gets enough choices. |
-| No wrong choice is the answer turned around. | Every puzzle has exactly one right choice, and no other has the answer's turns, read from either end. | That this is the same as being able to rotate one picture onto the other, for every pair of shapes of up to five folds. |
-| Unfolding stops at the first contradiction. | The stage that's found differs from the prediction, and no earlier one does. A right prediction is never stopped, and a wrong shape or mark never gets through. A round's clock stops at that stage, and can't pass it unless the answer is being shown. | Which arms and notches are out at the stages in between, which time on the clock belongs to each stage, and that the drawing follows the clock. |
-| Nothing is given away early. | A round's clock can't pass the snip until a shape is chosen and all the marks are down. | That the score doesn't change while the strip is unfolding. |
+| Each clipped layer makes exactly one notch. | Every puzzle clips some layers but not all, and has as many notches as clipped layers, each on a different segment of the strip. | Which segment lies in which layer, against the same model, and which layers each level clips. |
+| Wrong choices come from plausible mistakes. | Every wrong choice in a puzzle is the real folds with its named mistake applied. Each mistake changes the folds as described below, and no others. A puzzle has two choices for two folds, and otherwise four. | The words of "Shape A is what you'd get if…", and that the deals vary. |
+| No choice is another one turned around. | Every puzzle has exactly one right choice, and no two choices have the same turns, read from either end. The pool that they're dealt from drops a mistake's shape for no other reason. | That this is the same as being able to rotate one picture onto the other, for every pair of shapes of up to five folds. |
+| Unfolding stops at the first contradiction. | At every stage, the turns are the first ones of the opened shape, and each arm has the notches that folding the opened strip back up would put there. The stage that's found differs from the prediction, and no earlier one does. The corner or arm that's blamed is out, and really differs. The verdict comes only at that stage, and no later fold begins to open unless the answer is being shown. | That the paper is drawn as it is in that step, that the rings go round the place that's blamed, and what the verdict says of it. |
+| The verdict is fair. | A prediction passes just when it has the right shape and its marks are on the notches. No segment is marked twice, and a prediction can't change while it's being judged. | That the page shows the player's shape and marks, and that an extra mark moves the oldest. |
+| Nothing is given away early. | No fold begins to open until a shape is chosen and all the marks are down. The answer is shown only by asking for it, after a wrong prediction has been judged, and there's no trying again after that. Nothing on the page can ask but the "Show the answer" button's own view. | That the score, the colors and the confetti wait for the verdict. |
+| Only a right first try scores. | Recording one adds a star at its own level, up to three, and one to the streak. Recording a first miss ends the streak, and gains nothing. A second try changes nothing, and nor does the strip that was recorded last. Stars and the best streak never go down. The page saves only when it starts a strip or unfolds one. | That unfolding records the round that's being played, that starting a strip saves only the level, that each strip has its own name, that the score outlasts a visit and is shared by tabs, and when the next level is offered. |
 
-It's also proved that recording a result never takes away a star or lowers the best streak. All that
-the page draws and says is only tested: the tests read back the shapes, notches, counts and
-sentences, and compare them with answers that were worked out by hand.
+The proofs stop at the rules' files, apart from three claims in app.stet about which code may show
+the answer or save. They're about calls that return, so they don't rule out a panic. A few
+conditions on arguments, such as the limit of ten folds, are checked at run time.
+
+All that the page draws and says is only tested:
+
+- The tests read back the shapes, notches, arrows, counts and sentences, and compare them with
+  answers that were worked out by hand.
+- On each level, 250 random moves are played, and after each the page is compared with a plain model
+  of a game. That model takes its puzzles and its stopping stage from the proved rules.
+- In Chromium, buttons are pressed at random to look for a panic or a hang: 80 presses from each
+  level, and 40 each from a wrong verdict, a right one and the folding table.
+
+The random moves and presses are the same on every run.
 
 ## Where the brief was silent
 
@@ -47,7 +60,8 @@ sentences, and compare them with answers that were worked out by hand.
   than the marks would put there when they're folded back up.
 - The two hardest levels clip a run of inner layers, and the others clip from one side.
 - Skipping a strip doesn't end a streak. A strip that's opened again straight away doesn't score
-  twice.
+  twice. Only the last strip to be recorded is remembered, so opening an earlier one's link again
+  counts as a first try.
 - Layers are drawn apart so that they can be counted. The paper swings rigidly, so a long strip can
   pass through itself in mid-swing, where real paper would flex.
 
