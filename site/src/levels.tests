@@ -91,3 +91,15 @@ test "a second try earns nothing, even if another tab has scored in between" {
   unfold(tab)
   expect stars(tab) == [1, 0, 0, 0, 0] and streaks(tab) == ["1", "1"]
 }
+
+test "a strip whose answer was shown earns nothing later, when its link is opened again" {
+  tab = open_game(whelp)
+  predict(tab, "A", [2, 3, 6])
+  unfold(tab)
+  tab.click("Show the answer")
+  tab.visit("/?strip=hatchling-1")
+  predict(tab, "B", [1])
+  unfold(tab)
+  solve_whelp(tab)
+  expect stars(tab) == [1, 0, 0, 0, 0] and streaks(tab) == ["1", "1"]
+}
