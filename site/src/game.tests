@@ -21,6 +21,7 @@ type Move =
   | show_answer
   | new_strip
   | reload
+  | reopen_earlier
   | look_away
 
 type Status = predicting | unfolding | stopped | solved | revealed
@@ -38,7 +39,7 @@ data Model {
   stop: Int? = none,
   score: Score = Score {},
   score_on_show: Score = Score {},
-  last_scored: Text = "",
+  tried: List<Puzzle> = [],
 }
 
 fn Model.is_ready(self) -> Bool {
@@ -77,8 +78,8 @@ fn Model.unfold(edit self, tab: BrowserTab) {
   @stop = first_contradiction(@puzzle.strip, Strip { folds, notches: @marks })?.opened
   @status = :unfolding
   @tries += 1
-  if @tries > 1 or @last_scored == @puzzle.code() { return }
-  @last_scored = @puzzle.code()
+  if @tried.has(@puzzle) { return }
+  @tried.push(@puzzle)
   @score = if @stop is none {
     streak = @score.streak + 1
     Score { stars: min(@score.stars + 1, 3), streak, best: max(@score.best, streak) }
@@ -88,7 +89,12 @@ fn Model.unfold(edit self, tab: BrowserTab) {
 }
 
 fn Model.start_over(edit self, take puzzle: Puzzle) {
-  self = Model { puzzle, score: @score, last_scored: @last_scored }
+  self = Model { puzzle, score: @score, tried: @tried }
+}
+
+fn Model.open_link(edit self, tab: BrowserTab, take puzzle: Puzzle) {
+  tab.visit("/?strip={puzzle.code()}")
+  @start_over(puzzle)
 }
 
 fn Model.play(edit self, tab: BrowserTab, move: Move, edit rng: random.Rng) {
@@ -133,9 +139,9 @@ fn Model.play(edit self, tab: BrowserTab, move: Move, edit rng: random.Rng) {
       code = (tab.copied() else "").cut('=').1 else ""
       @start_over(from_code(code) else panic("the link doesn't name a strip"))
     }
-    :reload => {
-      tab.visit("/?strip={@puzzle.code()}")
-      @start_over(copy @puzzle)
+    :reload => @open_link(tab, copy @puzzle)
+    :reopen_earlier => if not @tried.is_empty() {
+      @open_link(tab, copy @tried[rng.below(@tried.size)])
     }
     :look_away => for mode in ["Fold your own", "Puzzles"] { tab.click(mode) }
   }
@@ -205,7 +211,7 @@ fn Model.likely_moves(self) -> List<Move> {
     :predicting => [:unfold, :choose_right, :mark_right]
     :unfolding => [:wait]
     :stopped => [:retry, :retry, :show_answer, :seek]
-    :solved | :revealed => [:new_strip, :new_strip, :seek]
+    :solved | :revealed => [:new_strip, :new_strip, :reopen_earlier, :seek]
   }
 }
 

@@ -1,6 +1,6 @@
 // What's remembered between visits. Only the first try at a strip counts.
 import json { Json }
-import ./puzzle { Level }
+import ./puzzle { Level, Puzzle }
 import ./round { Round, is_right }
 
 pub const most_stars = 3
@@ -20,6 +20,12 @@ pub type Progress {
 }
   // Nothing but a round's result changes the score.
   claim every method except [record] { identical(self, Progress { ..old self, level: @level }) }
+  // A strip that has had its first try never gets another, whatever is played in between.
+  claim every method {
+    every puzzle: Puzzle {
+      if (old self).has_tried(puzzle) { @has_tried(puzzle) }
+    }
+  }
 
 pub Progress is Json
 
@@ -27,16 +33,23 @@ pub fn Progress.new() -> Progress { Progress {} }
 
 pub fn Progress.stars_at(self, level: Level) -> Stars { @stars.get(level.name) else 0 }
 
+pub fn Progress.has_tried(self, puzzle: Puzzle) -> Bool { puzzle.code() == @last_scored }
+
 pub fn Progress.move_to(edit self, level: Level) { @level = level }
 
 // Scores a round that has just begun to unfold.
 pub fn Progress.record(edit self, round: Round) {
   spec counts =
-    round.phase == :unfolding and round.is_first_try and round.puzzle.code() != old @last_scored
+    round.phase == :unfolding and round.is_first_try and not (old self).has_tried(round.puzzle)
   spec is_earned = counts and is_right(round.puzzle, round.choice, round.marks)
 
-  // A second try changes nothing, and nor does the strip that was scored last.
-  claim if counts { @last_scored == round.puzzle.code() } else { identical(self, old self) }
+  // A second try changes nothing, even if it's made by opening the strip again.
+  claim if counts { @has_tried(round.puzzle) } else { identical(self, old self) }
+
+  // No other strip loses its first try.
+  claim every other: Puzzle {
+    if other.code() != round.puzzle.code() { @has_tried(other) == (old self).has_tried(other) }
+  }
 
   // A right first try earns one star, at its own level, and adds one to the streak. A miss ends it.
   claim every level: Level {
