@@ -31,10 +31,10 @@ Node 22.15 or later to run or test.
 | Unfolding stops at the first contradiction. | At every stage, the turns are the first ones of the opened shape, and each arm has the notches that folding the opened strip back up would put there. The stage that's found differs from the prediction, and no earlier one does. The corner or arm that's blamed is out, and really differs. The verdict comes only at that stage, and no later fold begins to open unless the answer is being shown. | That the paper is drawn as it is in that step, that the rings go round the place that's blamed, and what the verdict says of it. |
 | The verdict is fair. | A prediction passes just when it has the right shape and its marks are on the notches. No segment is marked twice, and a prediction can't change while it's being judged. | That the page shows the player's shape and marks, and that an extra mark moves the oldest. |
 | Nothing is given away early. | No fold begins to open until a shape is chosen and all the marks are down. The answer is shown only by asking for it, after a wrong prediction has been judged, and there's no trying again after that. Nothing on the page can ask but the "Show the answer" button's own view. | That the score, the colors and the confetti wait for the verdict. |
-| Only a right first try scores. | Recording one adds a star at its own level, up to three, and one to the streak. Recording a first miss ends the streak, and gains nothing. A second try changes nothing, and nor does the strip that was recorded last. Stars and the best streak never go down. Only two small functions can save: one to record a result, and one to remember the level. | That those two do just that, that each strip has its own name, that the score outlasts a visit and is shared by tabs, and when the next level is offered. |
+| Only a right first try scores. | Recording one adds a star at its own level, up to three, and one to the streak. Recording a first miss ends the streak, and gains nothing. A second try changes nothing, and nor does any strip that was recorded before, however long ago. A strip that's dealt at random is never one of those. Stars and the best streak never go down. Only two small functions can save: one to record a result, and one to remember the level. | That those two do just that, that each strip has its own name, that the score outlasts a visit and is shared by tabs, and when the next level is offered. |
 
-The proofs stop at the rules' files, apart from three claims in app.stet about which code may show
-the answer or save. They're about calls that return, so they don't rule out a panic. A few
+The proofs stop at the rules' files, apart from four claims in app.stet about which code may show
+the answer, deal or save. They're about calls that return, so they don't rule out a panic. A few
 conditions on arguments, such as the limit of ten folds, are checked at run time.
 
 All that the page draws and says is only tested:
@@ -59,9 +59,8 @@ The random moves and presses are the same on every run.
 - A stage contradicts a prediction if a turn differs, or if an arm has a different number of notches
   than the marks would put there when they're folded back up.
 - The two hardest levels clip a run of inner layers, and the others clip from one side.
-- Skipping a strip doesn't end a streak. A strip that's opened again straight away doesn't score
-  twice. Only the last strip to be recorded is remembered, so opening an earlier one's link again
-  counts as a first try.
+- Skipping a strip doesn't end a streak. A strip is known by the name in its link, and has one first
+  try in each browser. The names of all that have been tried are saved with the score.
 - Layers are drawn apart so that they can be counted. The paper swings rigidly, so a long strip can
   pass through itself in mid-swing, where real paper would flex.
 

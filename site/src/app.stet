@@ -9,6 +9,7 @@ import ./levels { Levels }
 import ./mat { Mat }
 import ./notebook { Notebook }
 import ./progress
+import ./puzzle
 import ./round
 import ./verdict
 import ./workshop { Workshop }
@@ -21,6 +22,9 @@ claim never uses round.Round.show_answer except [verdict.ShowAnswer]
 // And there's no other way to change the saved score.
 claim never uses Storage.set except [game.record_result, game.remember_level]
 claim never uses progress.Progress.record except [game.unfold]
+
+// A strip that's been tried can only come back by its link.
+claim never uses puzzle.deal except [progress.Progress.deal_untried, puzzle.from_code]
 
 table Mode | title: Str {
   puzzles  | "Puzzles"

@@ -2,7 +2,7 @@
 import router
 import storage
 import ./progress { Progress }
-import ./puzzle { Level, Puzzle, deal, from_code }
+import ./puzzle { Level, Puzzle, from_code }
 import ./round { Round }
 import ./steps { Instant, ticks_per_step }
 
@@ -34,15 +34,17 @@ pub live progress = if @round.phase == :unfolding {
 }
 
 fn first_puzzle() -> Puzzle {
-  from_code(router.query("strip") else "") else deal(@saved.value.level, random_seed())
+  from_code(router.query("strip") else "") else random_puzzle(@saved.value.level)
 }
 
-fn random_seed() -> Size { Random.below(1_000_000) }
+fn random_puzzle(level: Level) -> Puzzle {
+  @saved.value.deal_untried(level, Random.below(1_000_000))
+}
 
 // An easy level has few strips, so this takes care not to deal the same one twice running.
 pub fn start(level: Level) {
-  var next = deal(level, random_seed())
-  while next.strip == @round.puzzle.strip { next = deal(level, random_seed()) }
+  var next = random_puzzle(level)
+  while next.strip == @round.puzzle.strip { next = random_puzzle(level) }
   @round = Round(next)
   remember_level(level)
 

@@ -2,7 +2,8 @@
 import random
 import test_tabs { BrowserTab, css, wait }
 import ./folding { segment_count }
-import ./player { open_game, verdict }
+import ./player { open_game, shared_code, verdict }
+import ./puzzle { deal }
 import ./stages { Strip, first_contradiction }
 
 with test_tabs
@@ -135,9 +136,7 @@ fn Model.play(edit self, tab: BrowserTab, move: Move, edit rng: random.Rng) {
     }
     :new_strip => {
       tab.press("n")
-      tab.click("Share")
-      code = (tab.copied() else "").cut('=').1 else ""
-      @start_over(from_code(code) else panic("the link doesn't name a strip"))
+      @start_over(from_code(shared_code(tab)) else panic("the link doesn't name a strip"))
     }
     :reload => @open_link(tab, copy @puzzle)
     :reopen_earlier => if not @tried.is_empty() {
@@ -208,7 +207,7 @@ fn Model.likely_moves(self) -> List<Move> {
     :predicting if @choice is none => [:choose_any, :choose_any, :choose_right]
     :predicting if not @is_ready() => [:mark_right, :mark_right, :mark_until_full]
     :predicting if @tries == 0 => [:unfold]
-    :predicting => [:unfold, :choose_right, :mark_right]
+    :predicting => [:unfold, :choose_right, :choose_right, :mark_right, :mark_right]
     :unfolding => [:wait]
     :stopped => [:retry, :retry, :show_answer, :seek]
     :solved | :revealed => [:new_strip, :new_strip, :reopen_earlier, :seek]

@@ -1,5 +1,7 @@
+import clock { FakeRandom }
+import json
 import test_tabs { BrowserTab, css, wait }
-import ./player { open_game, predict, unfold, whelp }
+import ./player { open_game, predict, shared_code, unfold, whelp }
 
 with test_tabs
 
@@ -102,4 +104,22 @@ test "a strip whose answer was shown earns nothing later, when its link is opene
   unfold(tab)
   solve_whelp(tab)
   expect stars(tab) == [1, 0, 0, 0, 0] and streaks(tab) == ["1", "1"]
+}
+
+// The strips that a new tab deals, as it opens and for New strip. Its luck is always the same.
+fn first_deals(saved: Text?) -> List<Text> {
+  with Random = FakeRandom() {
+    tab = open_game("/", browser: saved else "new")
+    tab.store(:local, "progress", saved)
+    tab.reload()
+    first = shared_code(tab)
+    tab.click("New strip")
+    [first, shared_code(tab)]
+  }
+}
+
+test "a strip that's been tried isn't dealt again by chance" {
+  codes = first_deals(none)
+  expect first_deals("\{}") == codes
+  expect first_deals(json.fill(`{"tried":?}`, codes)).all(code => not codes.has(code))
 }

@@ -7,8 +7,8 @@ import ./geometry { Point }
 pub const whelp = "/?strip=whelp-2"
 
 // Few frames make for quick tests.
-pub fn open_game(address: Str) -> BrowserTab {
-  tab = open_tab(address)
+pub fn open_game(address: Str, browser: Str = "tab") -> BrowserTab {
+  tab = open_tab(address, browser: browser)
   tab.set_frame_rate(5)
   tab
 }
@@ -21,6 +21,12 @@ pub fn predict(tab: BrowserTab, shape: Str, segments: [Int]) {
 pub fn unfold(tab: BrowserTab) {
   tab.click("Unfold it")
   wait(10s)
+}
+
+// The strip's name, as it is in the link that Share copies.
+pub fn shared_code(tab: BrowserTab) -> Text {
+  tab.click("Share")
+  (tab.copied() else "").cut('=').1 else panic("the link has no strip in it")
 }
 
 pub fn verdict(tab: BrowserTab) -> List<Text> { tab.texts(css(".verdict h2, .verdict p")) }

@@ -1,6 +1,6 @@
 // What's remembered between visits. Only the first try at a strip counts.
 import json { Json }
-import ./puzzle { Level, Puzzle }
+import ./puzzle { Level, Puzzle, deal }
 import ./round { Round, is_right }
 
 pub const most_stars = 3
@@ -15,7 +15,10 @@ pub type Progress {
   pub readonly streak: Size = 0,
   pub readonly best_streak: Size = 0,
 
-  // A link can be opened again, but its strip shouldn't score each time.
+  // The codes of the strips that have had their first try, since a link can be opened again.
+  tried: Set<Text> = Set(),
+
+  // Older saves name just one such strip, here.
   last_scored: Text = "",
 }
   // Nothing but a round's result changes the score.
@@ -33,7 +36,18 @@ pub fn Progress.new() -> Progress { Progress {} }
 
 pub fn Progress.stars_at(self, level: Level) -> Stars { @stars.get(level.name) else 0 }
 
-pub fn Progress.has_tried(self, puzzle: Puzzle) -> Bool { puzzle.code() == @last_scored }
+pub fn Progress.has_tried(self, puzzle: Puzzle) -> Bool {
+  @tried.has(puzzle.code()) or puzzle.code() == @last_scored
+}
+
+// The first strip from this seed on that can still score.
+pub fn Progress.deal_untried(self, level: Level, seed: Size) -> Puzzle {
+  claim result.level == level and not @has_tried(result)
+
+  var puzzle = deal(level, seed)
+  while @has_tried(puzzle) { puzzle = deal(level, puzzle.seed + 1) }
+  puzzle
+}
 
 pub fn Progress.move_to(edit self, level: Level) { @level = level }
 
@@ -69,9 +83,9 @@ pub fn Progress.record(edit self, round: Round) {
     identical(@stars, old @stars) and @streak <= old @streak and @best_streak == old @best_streak
   }
 
-  (level, code) = (round.puzzle.level, round.puzzle.code())
-  if round.phase != :unfolding or not round.is_first_try or code == @last_scored { return }
-  @last_scored = code
+  if round.phase != :unfolding or not round.is_first_try or @has_tried(round.puzzle) { return }
+  @tried.add(round.puzzle.code())
+  level = round.puzzle.level
   is_passed = round.contradiction is none
   @streak = if is_passed { @streak + 1 } else { 0 }
   @best_streak = max(@best_streak, @streak)

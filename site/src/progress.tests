@@ -1,5 +1,3 @@
-import ./puzzle { deal }
-
 // A round that has begun to unfold, with the right marks on the right shape or on a wrong one.
 fn played(level: Level, seed: Size, has_right_shape: Bool) -> Round {
   var round = Round(deal(level, seed))
@@ -43,5 +41,21 @@ test "progress that an earlier visit saved is read as it was written" {
   text = `{"level":"drake","stars":{"whelp":2},"streak":1,"best_streak":4,"last_scored":"whelp-7"}`
   progress = json.decode<Progress>(text)
   expect progress.level == :drake and progress.stars_at(:whelp) == 2
-  expect progress.streak == 1 and progress.best_streak == 4 and json.encode(progress) == text
+  expect progress.streak == 1 and progress.best_streak == 4
+  expect json.encode(progress) == text.replace(`"last_scored"`, `"tried":[],"last_scored"`)
+}
+
+test "the strip that an older save scored last stays tried, along with those played since" {
+  var progress = json.decode<Progress>(`{"streak":1,"best_streak":1,"last_scored":"whelp-7"}`)
+  progress.record(played(:whelp, 8, true))
+  progress = json.decode<Progress>(json.encode(progress))
+  for seed in [7, 8] { progress.record(played(:whelp, seed, each(true, false))) }
+  expect progress.streak == 2 and progress.stars_at(:whelp) == 1
+}
+
+test "a new deal passes over the strips that have been tried, and no others" {
+  var progress = Progress()
+  for seed in [4, 5, 7] { progress.record(played(:whelp, seed, seed != 5)) }
+  expect [3, 4, 5, 6, 7].map(seed => progress.deal_untried(:whelp, seed).seed) == [3, 6, 6, 6, 8]
+  expect progress.deal_untried(:drake, 4) == deal(:drake, 4)
 }

@@ -60,6 +60,8 @@ pub type Puzzle {
   }
 
 pub fn deal(level: Level, seed: Size) -> Puzzle {
+  claim result.level == level and result.seed == seed
+
   var rng = random.stream(seed, Int(level))
   folds = List.filled_by(level.folds, _ => if rng.chance(0.5) { Turn.left } else { Turn.right })
   snip = deal_snip(level, edit rng)
