@@ -175,3 +175,14 @@ test "the next strip starts with a clean notebook" {
   tab.click("Shape A")
   expect tab.count(css("[aria-checked=true]")) == 0
 }
+
+test "a reload after seeing the answer doesn't pass for a first try" {
+  tab = open_game(whelp)
+  predict(tab, "A", [2, 3, 6])
+  unfold(tab)
+  tab.click("Show the answer")
+  tab.reload()
+  predict(tab, "D", [2, 3, 6])
+  unfold(tab)
+  expect verdict(tab)[0] == "That's the one"
+}
