@@ -35,6 +35,7 @@ data Model {
   choice: Size? = none,
   marks: List<Size> = [],
   tries: Int = 0,
+  was_scored: Bool = false,
 
   // How many folds the latest prediction lets open, if it's wrong.
   stop: Int? = none,
@@ -79,7 +80,8 @@ fn Model.unfold(edit self, tab: BrowserTab) {
   @stop = first_contradiction(@puzzle.strip, Strip { folds, notches: @marks })?.opened
   @status = :unfolding
   @tries += 1
-  if @tried.has(@puzzle) { return }
+  @was_scored = not @tried.has(@puzzle)
+  if not @was_scored { return }
   @tried.push(@puzzle)
   @score = if @stop is none {
     streak = @score.streak + 1
@@ -196,7 +198,7 @@ fn Model.heading(self) -> Text? {
     :predicting => none
     :unfolding => "Unfolding…"
     :stopped => "Stopped as fold {@puzzle.level.folds + 1 - try @stop} opened"
-    :solved => if @tries == 1 { "You saw it coming" } else { "That's the one" }
+    :solved => if @was_scored { "You saw it coming" } else { "That's the one" }
     :revealed => "It opens to shape {["A", "B", "C", "D"][@puzzle.answer()]}"
   }
 }
