@@ -33,6 +33,10 @@ pub live progress = if @round.phase == :unfolding {
   @saved.value
 }
 
+// Whether the prediction that was unfolded last counted toward the score.
+pub live was_scored =
+  @round.is_first_try and not @progress_before_unfolding.has_tried(@round.puzzle)
+
 fn first_puzzle() -> Puzzle {
   from_code(router.query("strip") else "") else random_puzzle(@saved.value.level)
 }

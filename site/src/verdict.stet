@@ -38,7 +38,7 @@ view Solved() {
 
   <h2>
     <Icon name={icons.circle_check}/>
-    if game.round.is_first_try { "You saw it coming" } else { "That's the one" }
+    if game.was_scored { "You saw it coming" } else { "That's the one" }
   </h2>
   <p>"{segments} segments and {notches}, all just where you said."</p>
 }
