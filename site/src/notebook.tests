@@ -1,5 +1,5 @@
 import test_tabs { BrowserTab, css }
-import ./player { compass, open_game, place, whelp }
+import ./player { compass, open_game, place, predict, whelp }
 import ./sketch { pitch }
 
 with test_tabs
@@ -56,4 +56,14 @@ test "each segment's spot is in the middle of that segment" {
 
   expect half_squares.map(it => it.0) == [0.0, 1.0, 2.0, 1.0, 0.0, 1.0, 2.0, 3.0]
   expect half_squares.map(it => it.1) == [0.0, 1.0, 2.0, 3.0, 4.0, 5.0, 4.0, 3.0]
+}
+
+test "Space that's held a little too long still leaves its mark" {
+  tab = open_game(whelp)
+  predict(tab, "D", [1, 3, 6])
+  tab.focus("Segment 2")
+  tab.key_down("space")
+  tab.key_repeat("space")
+  tab.key_up("space")
+  expect marked(tab) == [2, 3, 6]
 }
