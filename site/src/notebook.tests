@@ -10,6 +10,15 @@ fn marked(tab: BrowserTab) -> List<Int> {
   )
 }
 
+// All that the notebook says, and which shape and segments are picked in it.
+fn notebook(tab: BrowserTab) -> (List<Text>, List<Int>, List<Int>) {
+  (
+    tab.texts(css("#notebook")),
+    ["A", "B", "C", "D"].map(shape => tab.count(css("[aria-label='Shape {shape}']:checked"))),
+    List.filled_by(8, segment => tab.count(css("#segment-{segment}[aria-checked=true]"))),
+  )
+}
+
 test "each card draws its own shape, and the chosen one is drawn to mark" {
   tab = open_game(whelp)
   expect tab.count(css(".sketch")) == 0
@@ -66,4 +75,20 @@ test "Space that's held a little too long still leaves its mark" {
   tab.key_repeat("space")
   tab.key_up("space")
   expect marked(tab) == [2, 3, 6]
+}
+
+test "holding a key that chooses or marks does just what one press does" {
+  (key, repeats) = (each("space", "enter", "a", "u", "r"), each(1, 2))
+  marks: List<Int> = each([], [2], [1, 3, 6])
+  (pressed, held) = (open_game(whelp), open_game(whelp))
+  for tab in [pressed, held] {
+    predict(tab, "D", marks)
+    tab.focus("Segment 2")
+  }
+
+  pressed.press(key)
+  held.key_down(key)
+  for _ in 0..repeats { held.key_repeat(key) }
+  held.key_up(key)
+  expect notebook(held) == notebook(pressed)
 }
