@@ -43,8 +43,8 @@ pub view Marking(folds: List<Turn>) {
         transform="translate({@sketch.track.middle(segment).svg()})"
         on.focus={@current = segment}
         on.click={game.toggle_mark(segment)}
-        on.keydown.space.prevent={game.toggle_mark(segment)}
-        on.keydown.enter.prevent={game.toggle_mark(segment)}
+        on.keydown.space.prevent={if not event.repeat { game.toggle_mark(segment) }}
+        on.keydown.enter.prevent={if not event.repeat { game.toggle_mark(segment) }}
       >
         // These diamonds tile the grid, so a press goes to the nearest segment.
         <path class="target" d="M0,-{reach} {reach},0 0,{reach} -{reach},0Z"/>
