@@ -92,3 +92,10 @@ test "holding a key that chooses or marks does just what one press does" {
   held.key_up(key)
   expect notebook(held) == notebook(pressed)
 }
+
+test "Alt+Left is left to the browser, after a segment has been clicked" {
+  tab = open_game(whelp)
+  predict(tab, "D", [3])
+  tab.press("alt+left")
+  expect tab.is_focused("Segment 3")
+}
