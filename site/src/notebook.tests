@@ -99,3 +99,14 @@ test "Alt+Left is left to the browser, after a segment has been clicked" {
   tab.press("alt+left")
   expect tab.is_focused("Segment 3")
 }
+
+test "none of the game's arrows or letters acts while Alt, Ctrl or Cmd is held" {
+  tab = open_game(whelp)
+  predict(tab, "D", [2, 6, 3])
+  before = notebook(tab)
+  modifier = each("alt", "ctrl", "meta")
+  for key in ["left", "right", "up", "down", "home", "end", "a", "u", "n"] {
+    tab.press("{modifier}+{key}")
+    expect tab.is_focused("Segment 3") and notebook(tab) == before
+  }
+}
