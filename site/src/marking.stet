@@ -16,6 +16,8 @@ pub view Marking(folds: List<Turn>) {
   var current: Size = 0
 
   fn walk(event: KeyEvent) {
+    // Keys such as Alt+Left are the browser's.
+    if event.alt or event.ctrl or event.meta { return }
     move =
       list_keys.move_for(event.key, :row) else list_keys.move_for(event.key, :column) else return
     event.prevent_default()
