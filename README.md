@@ -28,10 +28,10 @@ Node 22.15 or later to run or test.
 | Each clipped layer makes exactly one notch. | Every puzzle clips some layers but not all, and has as many notches as clipped layers, each on a different segment of the strip. | Which segment lies in which layer, against the same model, and which layers each level clips. |
 | Wrong choices come from plausible mistakes. | Every wrong choice in a puzzle is the real folds with its named mistake applied. Each mistake changes the folds as described below, and no others. A puzzle has two choices for two folds, and otherwise four. | The words of "Shape A is what you'd get if…", and that the deals vary. |
 | No choice is another one turned around. | Every puzzle has exactly one right choice, and no two choices have the same turns, read from either end. The pool that they're dealt from drops a mistake's shape for no other reason. | That this is the same as being able to rotate one picture onto the other, for every pair of shapes of up to five folds. |
-| Unfolding stops at the first contradiction. | At every stage, the turns are the first ones of the opened shape, and each arm has the notches that folding the opened strip back up would put there. The stage that's found differs from the prediction, and no earlier one does. The corner or arm that's blamed is out, and really differs. The verdict comes only at that stage, and no later fold begins to open unless the answer is being shown. | That the paper is drawn as it is in that step, that the rings go round the place that's blamed, and what the verdict says of it. |
-| The verdict is fair. | A prediction passes just when it has the right shape and its marks are on the notches. No segment is marked twice, and a prediction can't change while it's being judged. | That the page shows the player's shape and marks, and that an extra mark moves the oldest. |
-| Nothing is given away early. | No fold begins to open until a shape is chosen and all the marks are down. The answer is shown only by asking for it, after a wrong prediction has been judged, and there's no trying again after that. Nothing on the page can ask but the "Show the answer" button's own view. | That the score, the colors and the confetti wait for the verdict. |
-| Only a right first try scores. | Recording one adds a star at its own level, up to three, and one to the streak. Recording a first miss ends the streak, and gains nothing. A second try changes nothing, and nor does any strip that was recorded before, however long ago. A strip that's dealt at random is never one of those. Stars and the best streak never go down. Only two small functions can save: one to record a result, and one to remember the level. | That those two do just that, that each strip has its own name, that the score outlasts a visit and is shared by tabs, and when the next level is offered. |
+| Unfolding stops at the first contradiction. | At every stage, the turns are the first ones of the opened shape, and each arm has the notches that folding the opened strip back up would put there. The stage that's found differs from the prediction, and no earlier one does. The corner or arm that's blamed is out, and really differs. Unfolding begins from the closed packet, and nothing but time moves it on. The verdict comes only at that stage, and no later fold begins to open unless the answer is being shown. | That the paper is drawn as it is in that step, that the rings go round the place that's blamed, and what the verdict says of it. |
+| The verdict is fair. | A prediction passes just when it has the right shape and its marks are on the notches. No segment is marked twice, a new mark removes no other but the oldest when all are down, and a prediction can't change while it's being judged. | That the page shows the player's shape and marks, and what the keys do. |
+| Nothing is given away early. | No fold begins to open until a shape is chosen and all the marks are down. The strip opens past its stop only when the answer is asked for, after a wrong prediction has been judged, and there's no trying again after that. Nothing on the page can ask but the "Show the answer" button's own view. | That the score, the colors and the confetti wait for the verdict. Any view can read the answer, and no claim stops one from printing it. |
+| Only a right first try scores. | Recording one adds a star at its own level, up to three, and one to the streak. Recording a first miss ends the streak, and gains nothing. A second try changes nothing, and nor does any strip that was recorded before, however long ago. A deal that's given the score passes over all of those. Stars and the best streak never go down. Only two small functions can save: one to record a result, and one to remember the level. | That those two do just that, that the page deals from the saved score, that each strip has its own name, that the score outlasts a visit and is shared by tabs, and when the next level is offered. |
 
 The proofs stop at the rules' files, apart from four claims in app.stet about which code may show
 the answer, deal or save. They're about calls that return, so they don't rule out a panic. A few

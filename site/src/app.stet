@@ -16,7 +16,7 @@ import ./workshop { Workshop }
 
 const config = site.Config { base: "./" }
 
-// Whatever is added to the page, only the button that offers the answer can show it.
+// Whatever is added to the page, only the button that offers the answer can ask for it.
 claim never uses round.Round.show_answer except [verdict.ShowAnswer]
 
 // And there's no other way to change the saved score.

@@ -43,6 +43,11 @@ pub type Round {
   // The unfolding heads for the first contradiction, and only passes it when it's asked to.
   claim if @phase == :unfolding { @goal == stop_for(@puzzle, @contradiction) }
   claim if @phase == :judged { @goal <= stop_for(@puzzle, @contradiction) }
+  // An unfolding always has further to go, and only the passing of time moves it.
+  claim if @phase == :unfolding { @is_moving() }
+  claim every method except [advance] {
+    if old @phase == :unfolding { identical(self, old self) }
+  }
   // There's no contradiction to show before a prediction is in, and no answer after a right one.
   claim if @phase == :predicting { @contradiction is none }
   claim if @phase == :revealed { @contradiction is not none }
@@ -55,7 +60,7 @@ spec fn may_follow(before: Round, after: Round) -> Bool {
   was_wrong = before.phase == :judged and before.contradiction is not none
   is_retry = was_wrong and after.phase == :predicting
   is_in_order = match (before.phase, after.phase) {
-    (:predicting, :unfolding) => true
+    (:predicting, :unfolding) => after.clock == opened_at(after.puzzle.fold_count(), 0)
     (:unfolding, :judged) => after.clock == stop_for(after.puzzle, after.contradiction)
     (:judged, :revealed) | (:judged, :predicting) => was_wrong
     else => after.phase == before.phase
@@ -93,7 +98,15 @@ pub fn Round.new(take puzzle: Puzzle) -> Round {
   Round { goal: opened_at(puzzle.fold_count(), 0), puzzle }
 }
 
-pub fn Round.prediction(self) -> Strip? { predicted(@puzzle, try @choice, @marks) }
+pub fn Round.prediction(self) -> Strip? {
+  claim (result is none) == (@choice is none)
+  claim if result is some(guess) and @choice is some(choice) {
+    guess.folds == @puzzle.choices[choice].folds and guess.notches == @marks
+  }
+
+  predicted(@puzzle, try @choice, @marks)
+}
+
 pub fn Round.marks_left(self) -> Size { @puzzle.snip.layers - @marks.size }
 pub fn Round.is_moving(self) -> Bool { @clock < @goal }
 pub fn Round.is_solved(self) -> Bool { @phase == :judged and @contradiction is none }
@@ -167,6 +180,13 @@ pub fn Round.toggle_mark(edit self, segment: Size) {
 
   claim @choice == old @choice
 
+  // No other mark appears, and none is lost but the oldest, when there's no room for a new one.
+  claim every mark in @marks { mark == segment or (old @marks).has(mark) }
+  claim every age, mark in old @marks {
+    makes_room = age == 0 and old @marks_left() == 0 and not (old @marks).has(segment)
+    mark == segment or makes_room or @marks.has(mark)
+  }
+
   if @phase != :predicting or segment >= segment_count(@puzzle.fold_count()) { return }
   if @marks.find(segment) is some(at) {
     _ = @marks.remove(at)
@@ -184,6 +204,10 @@ pub fn Round.unfold(edit self) {
 
   if not @can_unfold() { return }
   guess = @prediction() else return
+  prove if is_right(@puzzle, @choice, @marks) {
+    is_permutation(guess.notches, @puzzle.strip.notches)
+  }
+
   @contradiction = first_contradiction(@puzzle.strip, guess)
   @clock = opened_at(@puzzle.fold_count(), 0)
   @goal = stop_for(@puzzle, @contradiction)

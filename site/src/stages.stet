@@ -32,6 +32,9 @@ pub fn Strip.stage(self, opened: FoldCount) -> Stage {
   claim if creases(@folds) returns shape { result.turns == shape[..result.turns.size] }
   claim every arm, count in result.notch_counts { count == @notches_folded_into(arm, opened) }
 
+  // The closed packet is one arm, which has every notch.
+  claim if opened == 0 { result.notch_counts[0] == @notches.size }
+
   // At the last stage, there's nothing left to hide.
   claim if opened == @folds.size {
     result.turns == creases(@folds) and every segment in 0..result.notch_counts.size {
@@ -143,6 +146,9 @@ pub fn first_contradiction(real: Strip, guess: Strip) -> Contradiction? {
       and real.notches_folded_into(arm, opened) != guess.notches_folded_into(arm, opened)
       and real.stage(opened).turns == guess.stage(opened).turns
   }
+
+  // With a mark for each notch, at least one fold gets to open.
+  claim if result is some(found) and guess.notches.size == real.notches.size { found.opened >= 1 }
 
   // A right prediction is never stopped, in whatever order its notches were marked.
   claim if guess.folds == real.folds and is_permutation(guess.notches, real.notches) {
