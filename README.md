@@ -34,8 +34,9 @@ Node 22.15 or later to run or test.
 | Only a right first try scores. | Recording one adds a star at its own level, up to three, and one to the streak. Recording a first miss ends the streak, and gains nothing. A second try changes nothing, and nor does any strip that was recorded before, however long ago. A deal that's given the score passes over all of those. Stars and the best streak never go down. Only two small functions can save: one to record a result, and one to remember the level. | That those two do just that, that the page deals from the saved score, that each strip has its own name, that the score outlasts a visit and is shared by tabs, and when the next level is offered. |
 
 The proofs stop at the rules' files, apart from four claims in app.stet about which code may show
-the answer, deal or save. They're about calls that return, so they don't rule out a panic. A few
-conditions on arguments, such as the limit of ten folds, are checked at run time.
+the answer, deal or save. Dealing a puzzle, marking a segment, judging a prediction and running the
+clock are proved not to panic, if the stack has room for ten folds. The other claims are about calls
+that return, and elsewhere a few conditions on arguments are checked at run time.
 
 All that the page draws and says is only tested:
 

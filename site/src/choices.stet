@@ -107,6 +107,8 @@ pub fn wrong_choices(folds: [Turn], mistakes: [Mistake]) -> List<Choice> {
 
   var kept = List<Choice>()
   for mistake in mistakes {
+    invariant every choice in kept { choice.folds.size == folds.size }
+
     wrong = misremembered(folds, mistake)
     shape = creases(wrong)
     if is_same_shape(shape, creases(folds)) { continue }

@@ -60,6 +60,7 @@ pub type Puzzle {
   }
 
 pub fn deal(level: Level, seed: Size) -> Puzzle {
+  claim never panics except ["deep recursion"]
   claim result.level == level and result.seed == seed
 
   var rng = random.stream(seed, Int(level))

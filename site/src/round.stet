@@ -174,6 +174,7 @@ pub fn Round.choose(edit self, choice: Size) {
 
 // Once all the marks are down, another press moves the oldest.
 pub fn Round.toggle_mark(edit self, segment: Size) {
+  claim never panics
   claim if @phase == :predicting and segment < segment_count(@puzzle.fold_count()) {
     @marks.has(segment) != (old @marks).has(segment)
   }
@@ -198,6 +199,7 @@ pub fn Round.toggle_mark(edit self, segment: Size) {
 }
 
 pub fn Round.unfold(edit self) {
+  claim never panics except ["deep recursion"]
   claim if old @phase == :predicting {
     (@phase == :unfolding) == (@choice is not none and @marks.size == @puzzle.snip.layers)
   }
@@ -215,6 +217,8 @@ pub fn Round.unfold(edit self) {
 }
 
 pub fn Round.advance(edit self, ticks: Size) {
+  claim never panics
+
   // There's no verdict until the strip has got all the way to its stop.
   claim if old @phase == :unfolding { (@phase != :unfolding) == @is_at_stop() }
   claim @clock == min(old @clock + ticks, old @goal) and @goal == old @goal
