@@ -20,6 +20,24 @@ Node 22.15 or later to run or test.
     stet prove          # proves the claims
     stet release        # writes the site to site/dist
 
+## Open questions for the owner
+
+The brief doesn't settle these, so each is left as it was built.
+
+- **Should a prediction outlast a reload?** Only the score and the level are saved. A reload, a
+  level's button or the N key, which is next to B, drops a half-made prediction without asking. Its
+  strip goes too, unless there's a link to it. A reload also clears "Fold your own". The page could
+  save both, or offer an undo.
+- **May "Fold your own" be used in the middle of a puzzle?** Entering the puzzle's folds there shows
+  the right shape, and the try still scores. A visit could cost the star.
+- **What should a streak measure?** It survives skipping a strip, and all the levels share it.
+  Hatchling has only 16 different strips, so they come round again under new names and score again.
+  A skip could end it, or each level could have its own.
+- **Should a damaged link say so?** One such as `?strip=drake-3.` quietly deals a random strip, which
+  a friend may take for the shared one.
+- **May the paper pass through itself as it opens?** It swings rigidly, so every strip of three folds
+  or more does, in mid-swing. It never does at rest. Making it flex would take a new way to draw it.
+
 ## The rules that it keeps
 
 | Rule | Proved | Only tested |
@@ -60,10 +78,9 @@ The random moves and presses are the same on every run.
 - A stage contradicts a prediction if a turn differs, or if an arm has a different number of notches
   than the marks would put there when they're folded back up.
 - The two hardest levels clip a run of inner layers, and the others clip from one side.
-- Skipping a strip doesn't end a streak. A strip is known by the name in its link, and has one first
-  try in each browser. The names of all that have been tried are saved with the score.
-- Layers are drawn apart so that they can be counted. The paper swings rigidly, so a long strip can
-  pass through itself in mid-swing, where real paper would flex.
+- A strip is known by the name in its link, and has one first try in each browser. The names of all
+  that have been tried are saved with the score.
+- Layers are drawn apart so that they can be counted.
 
 ## The code
 
