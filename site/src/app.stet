@@ -23,7 +23,7 @@ claim never uses round.Round.show_answer except [verdict.ShowAnswer]
 claim never uses Storage.set except [game.record_result, game.remember_level]
 claim never uses progress.Progress.record except [game.unfold]
 
-// A strip that's been tried can only come back by its link.
+// Apart from a link's strip, every deal goes through the one that passes over tried strips.
 claim never uses puzzle.deal except [progress.Progress.deal_untried, puzzle.from_code]
 
 table Mode | title: Str {
