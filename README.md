@@ -20,23 +20,31 @@ Node 22.15 or later to run or test.
     stet prove          # proves the claims
     stet release        # writes the site to site/dist
 
-## Open questions for the owner
+## What the owner has decided
 
-The brief doesn't settle these, so each is left as it was built.
+- A reload may drop a half-made prediction, the offer to go back, and "Fold your own".
+- "Fold your own" may be used in mid-puzzle, at no cost.
+- A streak counts right first tries since the last miss, at any level. A skip doesn't end it, and
+  the same folds under a new name can score.
+- The paper may pass through itself in mid-swing, but never at rest.
+- "Turned around" means rotated, from either end, so a mirror image is a fair wrong choice. Two
+  choices at Hatchling are fine, and marks are judged by each arm's count.
 
-- **Should a prediction outlast a reload?** Only the score and the level are saved. A reload, a
-  level's button or the N key, which is next to B, drops a half-made prediction without asking. Its
-  strip goes too, unless there's a link to it. A reload also clears "Fold your own". The page could
-  save both, or offer an undo.
-- **May "Fold your own" be used in the middle of a puzzle?** Entering the puzzle's folds there shows
-  the right shape, and the try still scores. A visit could cost the star.
-- **What should a streak measure?** It survives skipping a strip, and all the levels share it.
-  Hatchling has only 16 different strips, so they come round again under new names and score again.
-  A skip could end it, or each level could have its own.
-- **Should a damaged link say so?** One such as `?strip=drake-3.` quietly deals a random strip, which
-  a friend may take for the shared one.
-- **May the paper pass through itself as it opens?** It swings rigidly, so every strip of three folds
-  or more does, in mid-swing. It never does at rest. Making it flex would take a new way to draw it.
+## Leaving a strip, links and keys
+
+- When N, "New strip" or a level's button replaces a strip that's waiting for a prediction, even
+  after "Try again", the page offers "Back to the last strip". That brings back the strip, its
+  level, the chosen shape and the marks in their order. The strip that it replaces isn't counted as
+  tried.
+- The offer ends when it's used, or when a shape is chosen on a newer strip. Until then it's for the
+  strip that was left last, except that one with no shape chosen never displaces one that has.
+- Leaving a strip and coming back never changes the score, or gives a strip another first try.
+- If the address has a `strip` that names none, a random strip is dealt, `strip` is taken out of the
+  address, and a notice says so until it's dismissed or another strip is dealt.
+- When the focus is on a card, a letter key takes it to the card that it chooses. Anywhere else, the
+  focus stays put.
+- Until "Unfold it" is pressed, nothing in the notebook singles out the right shape or the real
+  notches.
 
 ## The rules that it keeps
 
