@@ -110,3 +110,13 @@ test "none of the game's arrows or letters acts while Alt, Ctrl or Cmd is held" 
     expect tab.is_focused("Segment 3") and notebook(tab) == before
   }
 }
+
+test "the arrows start from the card that a letter chose" {
+  tab = open_game(whelp)
+  tab.click("Shape A")
+  for key in ["c", "right"] { tab.press(key) }
+  expect tab.is_checked("Shape D")
+  tab.click("Segment 1")
+  tab.press("b")
+  expect tab.is_checked("Shape B") and tab.is_focused("Segment 1")
+}
