@@ -1,3 +1,4 @@
+import random
 import test_tabs { BrowserTab, css }
 import ./player { compass, open_game, place, predict, whelp }
 import ./sketch { pitch }
@@ -119,4 +120,34 @@ test "the arrows start from the card that a letter chose" {
   tab.click("Segment 1")
   tab.press("b")
   expect tab.is_checked("Shape B") and tab.is_focused("Segment 1")
+}
+
+// Hatchling has no shapes C and D, so there those keys do nothing.
+test "whatever letters and arrows are pressed on the cards, the focus is on the chosen one" {
+  (address, cards) = each((whelp, 4), ("/?strip=hatchling-1", 2))
+  tab = open_game(address)
+  tab.click("Shape A")
+  var chosen = 0, rng = random.new(cards)
+  for _ in 0..60 {
+    key = ["a", "b", "c", "d", "left", "right"][rng.below(6)]
+    tab.press(key)
+    chosen = match key {
+      "left" => (chosen + cards - 1) % cards
+      "right" => (chosen + 1) % cards
+      else => ["a", "b", "c", "d"][..cards].find(key) else chosen
+    }
+
+    card = "Shape {["A", "B", "C", "D"][chosen]}"
+    expect tab.is_checked(card) and tab.is_focused(card)
+  }
+}
+
+test "a letter takes the focus from a card that isn't chosen, and from nowhere else" {
+  tab = open_game(whelp)
+  tab.click("Shape B")
+  start = each("Shape D", "Segment 4", "Share", "Move the paper", "Puzzles", css("#notebook"))
+  for (key, card) in [("b", "Shape B"), ("c", "Shape C")] {
+    tab.press_in(start, key)
+    expect tab.is_checked(card) and tab.is_focused(if start == "Shape D" { card } else { start })
+  }
 }
