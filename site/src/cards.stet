@@ -16,6 +16,15 @@ pub view Cards() {
   </fieldset>
 }
 
+// The browser's arrow keys start from the card that has the focus, so that has to be the chosen
+// one. A focus that's anywhere else is left alone.
+pub fn pass_focus_to(choice: Size) {
+  buttons = ".cards input"
+  if Window.find(buttons, "").any(((_, has_focus)) => has_focus) {
+    Window.focus_match(buttons, choice)
+  }
+}
+
 view Card(index: Size, choice: Choice) {
   live sketch = Sketch(choice.folds, least_size: 150.0)
   live pin = @sketch.track.along(0, 0.0)

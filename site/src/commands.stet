@@ -1,5 +1,6 @@
 // The puzzle's keyboard shortcuts.
 import widgets/shortcuts { Command }
+import ./cards
 import ./game
 import ./words
 
@@ -23,7 +24,10 @@ fn shape_commands() -> List<Command<Action>> {
 
 pub fn press(event: KeyEvent) {
   match @listener.press(event, @commands) else return {
-    :choose(choice) => game.choose(choice)
+    :choose(choice) => {
+      game.choose(choice)
+      cards.pass_focus_to(choice)
+    }
     :unfold => game.unfold()
     :replay => game.replay()
     :new_strip => game.next_strip(game.round.puzzle.level)
