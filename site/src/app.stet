@@ -6,6 +6,7 @@ import ./commands
 import ./game
 import ./help { Help }
 import ./levels { Levels }
+import ./link_notice { LinkNotice }
 import ./mat { Mat }
 import ./notebook { Notebook }
 import ./progress
@@ -56,6 +57,7 @@ view Page() {
       </button>
     </header>
     <main>
+      if game.shows_link_notice { <LinkNotice/> }
       <tabs.Panel id="modes">
         match @mode {
           :puzzles => <Puzzles/>

@@ -1,4 +1,5 @@
 // The round that's being played, and the player's progress.
+import browser
 import router
 import storage
 import ./progress { Progress }
@@ -41,6 +42,27 @@ fn first_puzzle() -> Puzzle {
   from_code(router.query("strip") else "") else random_puzzle(@saved.value.level)
 }
 
+// Someone who follows a damaged link mustn't take a random strip for the one that was shared.
+pub var shows_link_notice = false
+
+task check_link {
+  if router.query("strip") is some(code) and from_code(code) is none {
+    @shows_link_notice = true
+    router.replace(address_without_strip())
+  }
+}
+
+pub fn dismiss_link_notice() { @shows_link_notice = false }
+
+fn address_without_strip() -> Href {
+  query = URLSearchParams(window.location.search)
+  query.delete("strip")
+
+  // A browser leaves a fragment's backslashes as they are, but an Href can't have any.
+  fragment = window.location.hash.replace(`\`, "%5C")
+  safe_href("?{query.to_string()}{fragment}") else panic("the rest is escaped already")
+}
+
 fn random_puzzle(level: Level) -> Puzzle {
   @saved.value.deal_untried(level, Random.below(1_000_000))
 }
@@ -51,6 +73,7 @@ pub fn start(level: Level) {
   while next.strip == @round.puzzle.strip { next = random_puzzle(level) }
   @round = Round(next)
   remember_level(level)
+  dismiss_link_notice()
 
   // The address shouldn't go on naming a strip that's gone.
   if router.query("strip") is not none { router.replace("?") }
