@@ -1,0 +1,66 @@
+// The offer to go back to a strip that was left while it was waiting for a prediction.
+import ./round { Round }
+
+pub type WayBack { left: Round? = none }
+  // A strip that's being judged, or whose answer was shown, never comes back.
+  claim if @left is some(round) { round.phase == :predicting }
+
+pub fn WayBack.new() -> WayBack {
+  claim not result.is_offered()
+
+  WayBack {}
+}
+
+pub fn WayBack.is_offered(self) -> Bool { @left is not none }
+
+// Call this when a new deal is about to replace `round`.
+pub fn WayBack.leave(edit self, round: Round) {
+  // The offer is for the waiting strip that was left last, unless that would give up a chosen shape
+  // for none.
+  spec would_lose_work =
+    round.choice is none and old @left is some(held) and held.choice is not none
+  claim if round.phase == :predicting and not would_lose_work {
+    identical(@left, some(round))
+  } else {
+    identical(self, old self)
+  }
+
+  if round.phase != :predicting { return }
+  if round.choice is not none or @left?.choice is none { @left = round }
+}
+
+// Once a shape has been chosen on the newer strip, going back would throw that away.
+pub fn WayBack.end_if_chosen(edit self, newer: Round) {
+  claim if newer.choice is none { identical(self, old self) } else { not @is_offered() }
+
+  if newer.choice is not none { @left = none }
+}
+
+// The round just as it was left, so a second try is still a second try.
+pub fn WayBack.go_back(edit self) -> Round? {
+  claim identical(result, old @left) and not @is_offered()
+
+  @left.take()
+}
+
+// However many strips are dealt and passed over, a half-made prediction can be had back.
+pub proof fn slips_lose_nothing(before: WayBack, work: Round, passed_over: [Round]) {
+  require work.phase == :predicting and work.choice is not none
+  require every round in passed_over { round.choice is none }
+  claim identical(after_leaving(before, work, passed_over).left, some(work))
+
+  if passed_over.size > 0 {
+    slips_lose_nothing(before, work, passed_over[..passed_over.size - 1])
+  }
+}
+
+spec fn after_leaving(before: WayBack, first: Round, later: [Round]) -> WayBack {
+  var way_back = if later.is_empty() {
+    before
+  } else {
+    after_leaving(before, first, later[..later.size - 1])
+  }
+
+  way_back.leave(later.last() else first)
+  way_back
+}
