@@ -36,6 +36,12 @@ html, body { background: var(--desk) }
 /* The mat is on the left and the notebook on the right, or below it on a narrow screen. */
 .desk { display: grid; grid-template-columns: minmax(0, 1fr); gap: 1rem }
 
+/* The offer to go back takes its room from the mat, so the cards beside it stay put. It comes into
+   view whenever the mat does. */
+.mat-side { display: flex; flex-direction: column; gap: 0.5rem }
+.mat-side .board { flex: 1 }
+.go-back + .board { scroll-margin-top: 4rem }
+
 .board {
   --fault: #ffb3c6;
   --line: #ffffff10;

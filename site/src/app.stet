@@ -73,7 +73,15 @@ view Page() {
 view Puzzles() {
   <Levels/>
   <div class="desk level-{game.round.puzzle.level.name}">
-    <Mat/>
+    <div class="mat-side">
+      if game.can_go_back {
+        <button class="primary go-back" on.click={game.go_back()}>
+          <Icon name={icons.undo_2}/>
+          "Back to the last strip"
+        </button>
+      }
+      <Mat/>
+    </div>
     <Notebook/>
   </div>
 }

@@ -6,12 +6,16 @@ import ./progress { Progress }
 import ./puzzle { Level, Puzzle, from_code }
 import ./round { Round }
 import ./steps { Instant, ticks_per_step }
+import ./way_back { WayBack }
 
 const step_milliseconds = 1400.0
 
 live saved = storage.slot("progress", Progress())
 
 pub var round = Round(first_puzzle())
+
+var way_back = WayBack()
+pub live can_go_back = @way_back.is_offered()
 
 // For someone who has asked for less motion, the paper jumps from one step to the next.
 var skips_motion = false
@@ -69,14 +73,25 @@ fn random_puzzle(level: Level) -> Puzzle {
 
 // An easy level has few strips, so this takes care not to deal the same one twice running.
 pub fn start(level: Level) {
+  claim never uses record_result
+
   var next = random_puzzle(level)
   while next.strip == @round.puzzle.strip { next = random_puzzle(level) }
+  @way_back.leave(@round)
   @round = Round(next)
   remember_level(level)
   dismiss_link_notice()
 
   // The address shouldn't go on naming a strip that's gone.
   if router.query("strip") is not none { router.replace("?") }
+}
+
+pub fn go_back() {
+  claim never uses record_result
+
+  @round = @way_back.go_back() else return
+  remember_level(@round.puzzle.level)
+  look_at_mat()
 }
 
 fn remember_level(level: Level) { @saved.change(it => it.move_to(level)) }
@@ -116,7 +131,11 @@ pub fn show_answer() {
   look_at_mat()
 }
 
-pub fn choose(choice: Size) { @round.choose(choice) }
+pub fn choose(choice: Size) {
+  @round.choose(choice)
+  @way_back.end_if_chosen(@round)
+}
+
 pub fn toggle_mark(segment: Size) { @round.toggle_mark(segment) }
 
 pub fn replay() { @round.play(0, @round.limit()) }

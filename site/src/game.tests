@@ -21,6 +21,7 @@ type Move =
   | retry
   | show_answer
   | new_strip
+  | go_back
   | reload
   | reopen_earlier
   | look_away
@@ -28,6 +29,9 @@ type Move =
 type Status = predicting | unfolding | stopped | solved | revealed
 
 data Score { stars: Int = 0, streak: Int = 0, best: Int = 0 }
+
+// A strip that was left while it was waiting for a prediction.
+data Left { puzzle: Puzzle, choice: Size?, marks: List<Size>, tries: Int }
 
 data Model {
   puzzle: Puzzle,
@@ -42,6 +46,7 @@ data Model {
   score: Score = Score {},
   score_on_show: Score = Score {},
   tried: List<Puzzle> = [],
+  offer: Left? = none,
 }
 
 fn Model.is_ready(self) -> Bool {
@@ -61,7 +66,9 @@ fn Model.latest_time(self) -> Int {
 
 fn Model.choose(edit self, tab: BrowserTab, choice: Size) {
   tab.press(["a", "b", "c", "d"][choice])
-  if @status == :predicting and choice < @puzzle.choices.size { @choice = choice }
+  if @status != :predicting or choice >= @puzzle.choices.size { return }
+  @choice = choice
+  @offer = none
 }
 
 fn Model.can_mark(self) -> Bool { @status == :predicting and @choice is not none }
@@ -100,6 +107,31 @@ fn Model.open_link(edit self, tab: BrowserTab, take puzzle: Puzzle) {
   @start_over(puzzle)
 }
 
+fn Model.deal_another(edit self, tab: BrowserTab, edit rng: random.Rng) {
+  match rng.below(3) {
+    0 => tab.press("n")
+    1 => tab.click("New strip")
+    else => tab.click(@puzzle.level.title)
+  }
+
+  is_outranked = @choice is none and @offer is some(earlier) and earlier.choice is not none
+  offer = if @status == :predicting and not is_outranked {
+    some(Left { puzzle: @puzzle, choice: @choice, marks: @marks, tries: @tries })
+  } else {
+    @offer
+  }
+
+  @start_over(from_code(shared_code(tab)) else panic("the link doesn't name a strip"))
+  @offer = offer
+}
+
+fn Model.go_back(edit self, tab: BrowserTab) {
+  Left { puzzle, choice, marks, tries } = @offer.take() else return
+  tab.click("Back to the last strip")
+  expect shared_code(tab) == puzzle.code()
+  self = Model { puzzle, choice, marks, tries, score: @score, tried: @tried }
+}
+
 fn Model.play(edit self, tab: BrowserTab, move: Move, edit rng: random.Rng) {
   segments = segment_count(@puzzle.level.folds)
   match move {
@@ -136,10 +168,8 @@ fn Model.play(edit self, tab: BrowserTab, move: Move, edit rng: random.Rng) {
       // The paper sets off at once, but the slider is too coarse to show its first few ticks.
       wait(400ms)
     }
-    :new_strip => {
-      tab.press("n")
-      @start_over(from_code(shared_code(tab)) else panic("the link doesn't name a strip"))
-    }
+    :new_strip => @deal_another(tab, edit rng)
+    :go_back => @go_back(tab)
     :reload => @open_link(tab, copy @puzzle)
     :reopen_earlier => if not @tried.is_empty() {
       @open_link(tab, copy @tried[rng.below(@tried.size)])
@@ -166,6 +196,7 @@ fn Model.expect_on(self, tab: BrowserTab) {
     and time == 1000 * (@puzzle.level.folds + 1 + opened)
   expect tab.count(css(".ring")) == if is_circled { 2 } else { 0 }
   expect tab.is_visible("Show the answer") == (@status == :stopped)
+  expect tab.is_visible("Back to the last strip") == (@offer is not none)
   expect verdict(tab).first() == @heading()
 
   // Neither a color nor confetti gives the verdict away before it's spoken.
@@ -206,10 +237,11 @@ fn Model.heading(self) -> Text? {
 // Moves that are wholly random would seldom finish a prediction, so most of them carry a game on.
 fn Model.likely_moves(self) -> List<Move> {
   match @status {
+    :predicting if @offer is not none => [:go_back, :go_back, :new_strip, :choose_any]
     :predicting if @choice is none => [:choose_any, :choose_any, :choose_right]
-    :predicting if not @is_ready() => [:mark_right, :mark_right, :mark_until_full]
+    :predicting if not @is_ready() => [:mark_right, :mark_right, :mark_until_full, :new_strip]
     :predicting if @tries == 0 => [:unfold]
-    :predicting => [:unfold, :choose_right, :choose_right, :mark_right, :mark_right]
+    :predicting => [:unfold, :choose_right, :choose_right, :mark_right, :mark_right, :new_strip]
     :unfolding => [:wait]
     :stopped => [:retry, :retry, :show_answer, :seek]
     :solved | :revealed => [:new_strip, :new_strip, :reopen_earlier, :seek]
@@ -221,15 +253,22 @@ test "whatever is played, the page agrees with a plain model" {
   level = each(Level.all)
   var rng = random.new(Int(level))
   var model = Model { puzzle: deal(level, 1) }, headings = Set<Text>()
+  var had_marks_back = false
   tab = open_game("/?strip={model.puzzle.code()}")
   for _ in 0..250 {
     moves: List<Move> = if rng.chance(0.3) { Move.all } else { model.likely_moves() }
-    model.play(tab, moves[rng.below(moves.size)], edit rng)
+    move = moves[rng.below(moves.size)]
+    if move == :go_back and model.offer is some(left) and not left.marks.is_empty() {
+      had_marks_back = true
+    }
+
+    model.play(tab, move, edit rng)
     model.expect_on(tab)
     headings.add(model.heading() else "")
   }
 
-  // The play came to every kind of ending.
+  // The play went back to a half-made prediction, and came to every kind of ending.
+  expect had_marks_back
   for ending in ["You saw it coming", "That's the one", "Stopped", "It opens to"] {
     expect headings.any(heading => heading.starts_with(ending))
   }

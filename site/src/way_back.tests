@@ -1,4 +1,9 @@
+import test_tabs { BrowserTab, css, wait }
+import ./player { open_game, predict, shared_code, unfold, verdict, whelp }
 import ./puzzle { deal }
+
+const offer = "Back to the last strip"
+const dragon = "/?strip=dragon-1"
 
 fn waiting(seed: Size, has_shape: Bool) -> Round {
   var round = Round(deal(:whelp, seed))
@@ -35,4 +40,119 @@ test "the offer ends just when a newer strip has a shape chosen" (has_shape: Boo
   way_back.leave(waiting(1, true))
   way_back.end_if_chosen(waiting(2, has_shape))
   expect way_back.is_offered() == not has_shape
+}
+
+fn marked(tab: BrowserTab) -> List<Int> {
+  List
+    .filled_by(tab.count(css(".segment")), segment => segment + 1)
+    .filter(segment => tab.attribute("Segment {segment}", "aria-checked") == "true")
+}
+
+fn level_on(tab: BrowserTab) -> List<Text> { tab.texts(css("[aria-pressed=true] b")) }
+
+test "a strip that's left by a slip comes back as it was, and still scores" with test_tabs {
+  tab = open_game(dragon)
+  predict(tab, "B", [3, 6, 22])
+  expect not tab.is_visible(offer)
+  tab.press("n")
+  tab.click(offer)
+  expect tab.is_checked("Shape B") and marked(tab) == [3, 6, 22]
+  expect tab.is_visible("Mark 1 more segment.") and not tab.is_visible(offer)
+  expect tab.is_focused(css("#notebook")) and shared_code(tab) == "dragon-1"
+  tab.click("Segment 27")
+  unfold(tab)
+  expect verdict(tab)[0] == "You saw it coming" and tab.texts(css("dd")) == ["1", "1"]
+}
+
+test "going back passes over strips with no shape chosen, and brings back the level"
+    with test_tabs {
+  tab = open_game(dragon)
+  predict(tab, "B", [3])
+  for button in ["Wyvern", "Hatchling", "Fold your own", "Puzzles", offer] { tab.click(button) }
+  expect shared_code(tab) == "dragon-1" and level_on(tab) == ["Dragon"]
+  expect tab.is_checked("Shape B") and marked(tab) == [3]
+  tab.reload()
+  expect level_on(tab) == ["Dragon"]
+}
+
+test "choosing a shape on a newer strip ends the offer, but a key for no shape doesn't"
+    with test_tabs {
+  tab = open_game(dragon)
+  predict(tab, "B", [3])
+  for level in ["Wyvern", "Hatchling"] { tab.click(level) }
+  for key in ["c", "u", "r"] { tab.press(key) }
+  expect tab.is_visible(offer)
+  if each(true, false) { tab.click("Shape A") } else { tab.press("a") }
+  expect not tab.is_visible(offer)
+}
+
+test "a strip with nothing chosen can be had back too" with test_tabs {
+  tab = open_game(dragon)
+  tab.press("n")
+  tab.click(offer)
+  expect shared_code(tab) == "dragon-1" and tab.count(css("input:checked")) == 0
+
+  // It goes on folding, from where it was.
+  wait(10s)
+  expect tab.value("Move the paper") == "6000"
+}
+
+test "a second try is still a second try after going back" with test_tabs {
+  tab = open_game(whelp)
+  predict(tab, "D", [2, 3, 7])
+  unfold(tab)
+  expect verdict(tab)[0] == "Stopped as fold 2 opened"
+  tab.click("Try again")
+  tab.press("n")
+  for button in [offer, "Segment 7", "Segment 6"] { tab.click(button) }
+  unfold(tab)
+  expect verdict(tab)[0] == "That's the one"
+  expect tab.texts(css(".earned")).join("") == "" and tab.texts(css("dd")) == ["0", "0"]
+  tab.click("Next strip")
+  expect not tab.is_visible(offer)
+}
+
+test "the marks come back in their order, so an extra one still moves the oldest" with test_tabs {
+  tab = open_game(whelp)
+  predict(tab, "D", [6, 1, 3])
+  for button in ["New strip", offer, "Segment 2"] { tab.click(button) }
+  expect marked(tab) == [1, 2, 3]
+}
+
+test "leaving and going back saves nothing, so neither strip counts as tried" with test_tabs {
+  tab = open_game(whelp)
+  predict(tab, "D", [2, 3, 6])
+  unfold(tab)
+  tab.click("Next strip")
+  predict(tab, "A", [1, 2, 3])
+  saved = tab.stored(:local, "progress")
+  for button in ["Drake", offer] { tab.click(button) }
+  expect saved is not none and tab.stored(:local, "progress") == saved
+}
+
+test "a strip that another tab has tried in the meantime gets no new first try" with test_tabs {
+  (tab, other) = (open_game(whelp), open_game(whelp))
+  predict(tab, "D", [2, 3, 6])
+  tab.press("n")
+  predict(other, "A", [2, 3, 6])
+  unfold(other)
+  tab.click(offer)
+  unfold(tab)
+  expect verdict(tab)[0] == "That's the one" and tab.texts(css("dd")) == ["0", "0"]
+}
+
+test "the offer is in sight after a slip, and covers nothing, on a phone too" with test_tabs {
+  (width, height) = each((340, 640), (1280, 800))
+  tab = open_game(dragon)
+  tab.resize(width, height)
+  predict(tab, "B", [3])
+  tab.press("n")
+  wait(1s)
+  box = tab.bounding_box(offer)
+  expect box.x >= 0.0 and box.x + box.width <= F64(width)
+  expect box.y >= 0.0 and box.y + box.height <= F64(height)
+  expect not tab.overflows_horizontally(css("html"))
+  for other in tab.bounding_boxes(css(".masthead, .bar, #mat, #notebook")) {
+    expect not box.overlaps(other)
+  }
 }
