@@ -1,16 +1,16 @@
-import ./choices { Choice }
+import ./folding { Turn }
 import ./game
 import ./geometry { path_through }
 import ./sketch { Sketch }
 import ./words
 
 // The shapes to choose from.
-pub view Cards() {
+pub view Cards(shapes: List<List<Turn>>, choice: Size?) {
   <fieldset class="cards">
     <legend class="task"><b>"1"</b> "Which shape will it open to?"</legend>
     <div>
-      for index, choice in game.round.puzzle.choices key index {
-        <Card index={index} choice={choice}/>
+      for index, folds in shapes key index {
+        <Card index={index} folds={folds} is_chosen={choice == index}/>
       }
     </div>
   </fieldset>
@@ -25,8 +25,8 @@ pub fn pass_focus_to(choice: Size) {
   }
 }
 
-view Card(index: Size, choice: Choice) {
-  live sketch = Sketch(choice.folds, least_size: 150.0)
+view Card(index: Size, folds: List<Turn>, is_chosen: Bool) {
+  live sketch = Sketch(folds, least_size: 150.0)
   live pin = @sketch.track.along(0, 0.0)
 
   <label>
@@ -34,8 +34,8 @@ view Card(index: Size, choice: Choice) {
       type="radio"
       name="shape"
       aria-label="Shape {words.letter(index)}"
-      aria-description={words.route(choice.folds)}
-      checked={game.round.choice == index}
+      aria-description={words.route(folds)}
+      checked={is_chosen}
       on.change={game.choose(index)}
     />
     <span aria-hidden="true">{words.letter(index)}</span>

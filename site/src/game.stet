@@ -7,12 +7,14 @@ import ./puzzle { Level, Puzzle, from_code }
 import ./round { Round }
 import ./steps { Instant, ticks_per_step }
 import ./way_back { WayBack }
+import ./worksheet { worksheet_for }
 
 const step_milliseconds = 1400.0
 
 live saved = storage.slot("progress", Progress())
 
 pub var round = Round(first_puzzle())
+pub live worksheet = worksheet_for(@round)
 
 var way_back = WayBack()
 pub live can_go_back = @way_back.is_offered()

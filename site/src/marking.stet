@@ -8,7 +8,7 @@ import ./sketch { Sketch, pitch }
 const reach = pitch / 2.0
 
 // The chosen shape, on which each segment can be marked.
-pub view Marking(folds: List<Turn>) {
+pub view Marking(folds: List<Turn>, marks: List<Size>) {
   live sketch = Sketch(folds)
   live count = @sketch.track.segment_count()
 
@@ -40,7 +40,7 @@ pub view Marking(folds: List<Turn>) {
         class="segment"
         role="checkbox"
         aria-label="Segment {segment + 1}"
-        aria-checked={game.round.marks.has(Size(segment))}
+        aria-checked={marks.has(Size(segment))}
         tabindex={if segment == @current { 0 } else { -1 }}
         transform="translate({@sketch.track.middle(segment).svg()})"
         on.focus={@current = segment}

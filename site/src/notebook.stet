@@ -2,52 +2,71 @@ import ./cards { Cards }
 import ./comparison { Comparison }
 import ./game
 import ./marking { Marking }
+import ./puzzle
 import ./verdict { Verdict }
+import ./worksheet { Worksheet }
 
 // The player's side of the desk, where a prediction is made.
 pub view Notebook() {
+  // Until it's judging, it sees the round only through the worksheet, and can't deal the strip
+  // again from its link. The three moves that it may make return nothing.
+  claim never uses game.round except [
+    game.worksheet,
+    game.choose,
+    game.toggle_mark,
+    game.unfold,
+    Judging,
+  ]
+  claim never uses puzzle.deal except [
+    game.worksheet,
+    game.choose,
+    game.toggle_mark,
+    game.unfold,
+    Judging,
+  ]
+
   <section id="notebook" class="notebook" aria-label="Your prediction" tabindex="-1">
-    if game.round.phase == :predicting {
-      <Predicting/>
-    } else if game.round.prediction() is some(guess) {
-      <Verdict guess={guess}/>
-      <h2 class="task">"Your prediction, at the same stage"</h2>
-      <div class="pad"><Comparison guess={guess} opened={game.round.opened()}/></div>
-    }
+    if game.worksheet is some(sheet) { <Predicting sheet={sheet}/> } else { <Judging/> }
   </section>
 }
 
-view Predicting() {
-  live notches = game.round.puzzle.snip.layers
+view Judging() {
+  guess = game.round.prediction() else return
 
-  <Cards/>
+  <Verdict guess={guess}/>
+  <h2 class="task">"Your prediction, at the same stage"</h2>
+  <div class="pad"><Comparison guess={guess} opened={game.round.opened()}/></div>
+}
+
+view Predicting(sheet: Worksheet) {
+  <Cards shapes={sheet.shapes} choice={sheet.choice}/>
   <h2 class="task">
     <b>"2"</b>
-    if @notches == 1 {
+    if sheet.notch_count == 1 {
       "Where will the notch land?"
     } else {
-      "Where will the {@notches} notches land?"
+      "Where will the {sheet.notch_count} notches land?"
     }
   </h2>
   <div class="pad">
-    if game.round.prediction() is some(guess) {
-      <Marking key={game.round.puzzle.code()} folds={guess.folds}/>
+    if sheet.choice is some(choice) {
+      <Marking key={sheet.shapes} folds={sheet.shapes[choice]} marks={sheet.marks}/>
     } else {
       <p class="muted">"Choose a shape, and it will appear here for you to mark."</p>
     }
   </div>
   <footer>
-    <p class="muted" role="status">{next_move()}</p>
-    <button class="primary" disabled={not game.round.can_unfold()} on.click={game.unfold()}>
+    <p class="muted" role="status">{next_move(sheet)}</p>
+    <button class="primary" disabled={not sheet.can_unfold} on.click={game.unfold()}>
       "Unfold it"
     </button>
   </footer>
 }
 
-fn next_move() -> Text {
-  if game.round.choice is none { return "Every shape starts at the blue pin." }
-  left = game.round.marks_left()
+fn next_move(sheet: Worksheet) -> Text {
+  if sheet.choice is none { return "Every shape starts at the blue pin." }
+  left = sheet.marks_left
   if left == 0 { return "Ready when you are." }
-  if game.round.marks.is_empty() { return "Mark {left.with_noun("segment", "segments")}." }
+  if sheet.marks.is_empty() { return "Mark {left.with_noun("segment", "segments")}." }
   "Mark {left.with_noun("more segment", "more segments")}."
 }
