@@ -40,7 +40,7 @@ Node 22.15 or later to run or test.
   strip that was left last, except that one with no shape chosen never displaces one that has.
 - Leaving a strip and coming back never changes the score, or gives a strip another first try.
 - If the address has a `strip` that names none, a random strip is dealt, `strip` is taken out of the
-  address, and a notice says so until it's dismissed or another strip is dealt.
+  address, and a notice says so, on either tab, until it's dismissed or another strip is dealt.
 - When the focus is on a card, a letter key takes it to the card that it chooses. Anywhere else, the
   focus stays put.
 - Until "Unfold it" is pressed, nothing in the notebook singles out the right shape or the real
@@ -56,20 +56,24 @@ Node 22.15 or later to run or test.
 | No choice is another one turned around. | Every puzzle has exactly one right choice, and no two choices have the same turns, read from either end. The pool that they're dealt from drops a mistake's shape for no other reason. | That this is the same as being able to rotate one picture onto the other, for every pair of shapes of up to five folds. |
 | Unfolding stops at the first contradiction. | At every stage, the turns are the first ones of the opened shape, and each arm has the notches that folding the opened strip back up would put there. The stage that's found differs from the prediction, and no earlier one does. The corner or arm that's blamed is out, and really differs. Unfolding begins from the closed packet, and nothing but time moves it on. The verdict comes only at that stage, and no later fold begins to open unless the answer is being shown. | That the paper is drawn as it is in that step, that the rings go round the place that's blamed, and what the verdict says of it. |
 | The verdict is fair. | A prediction passes just when it has the right shape and its marks are on the notches. No segment is marked twice, a new mark removes no other but the oldest when all are down, and a prediction can't change while it's being judged. | That the page shows the player's shape and marks, and what the keys do. |
-| Nothing is given away early. | No fold begins to open until a shape is chosen and all the marks are down. The strip opens past its stop only when the answer is asked for, after a wrong prediction has been judged, and there's no trying again after that. Nothing on the page can ask but the "Show the answer" button's own view. | That the score, the colors and the confetti wait for the verdict. Any view can read the answer, and no claim stops one from printing it. |
+| Nothing is given away early. | No fold begins to open until a shape is chosen and all the marks are down. The strip opens past its stop only when the answer is asked for, after a wrong prediction has been judged, and there's no trying again after that. Nothing on the page can ask but the "Show the answer" button's own view. The notebook's views that take a prediction can't read the round or deal it again. They get a worksheet, which is the same for the same cards, number of notches and prediction, whatever the answer is. | That the score, the colors and the confetti wait for the verdict, and that the notebook's judging view waits for "Unfold it". That no hint reaches the notebook another way, as through a var that other code sets. Views outside the notebook can read the answer, since the mat has to draw the real strip, and nothing stops one from printing it. |
 | Only a right first try scores. | Recording one adds a star at its own level, up to three, and one to the streak. Recording a first miss ends the streak, and gains nothing. A second try changes nothing, and nor does any strip that was recorded before, however long ago. A deal that's given the score passes over all of those. Stars and the best streak never go down. Only two small functions can save: one to record a result, and one to remember the level. | That those two do just that, that the page deals from the saved score, that each strip has its own name, that the score outlasts a visit and is shared by tabs, and when the next level is offered. |
+| A strip that's left can be had back. | Only a waiting strip is offered: the one that was left last, unless that would put one with no shape chosen in place of one that has. It comes back just as it was left, so a second try is still a second try. Going back ends the offer. Neither dealing nor going back can record a result. | That the page sets a strip aside at each deal, ends the offer when a shape is chosen and remembers the level, and that the button covers nothing. |
 
-The proofs stop at the rules' files, apart from four claims in app.stet about which code may show
-the answer, deal or save. Dealing a puzzle, marking a segment, judging a prediction and running the
-clock are proved not to panic, if the stack has room for ten folds. The other claims are about calls
-that return, and elsewhere a few conditions on arguments are checked at run time.
+The proofs stop at the rules' files, apart from the claims in app.stet, game.stet and notebook.stet
+about which code may read or show the answer, deal or save. Dealing a puzzle, marking a segment,
+judging a prediction and running the clock are proved not to panic, if the stack has room for ten
+folds. The other claims are about calls that return, and elsewhere a few conditions on arguments are
+checked at run time.
 
-All that the page draws and says is only tested:
+All that the page draws and says is only tested, and so are its focus and its address:
 
 - The tests read back the shapes, notches, arrows, counts and sentences, and compare them with
   answers that were worked out by hand.
 - On each level, 250 random moves are played, and after each the page is compared with a plain model
   of a game. That model takes its puzzles and its stopping stage from the proved rules.
+- On each level, two puzzles with the same cards and different answers have to give the notebook the
+  same text and the same values for about 50 attributes, at three stages of a prediction.
 - In Chromium, buttons are pressed at random to look for a panic or a hang: 80 presses from each
   level, and 40 each from a wrong verdict, a right one and the folding table.
 
@@ -96,7 +100,7 @@ It's all in site/src.
 
 | Files | What they have |
 |-|-|
-| folding, choices, stages, puzzle, steps, round, progress | The rules, with their claims |
+| folding, choices, stages, puzzle, steps, round, progress, way_back, worksheet | The rules, with their claims |
 | geometry, pose, track, wall, scene, sketch | How the paper bends, and where it lands on the screen |
 | words, reasons | The sentences |
 | game, dragon, commands | The page's state and keys |
@@ -104,4 +108,7 @@ It's all in site/src.
 
 The page uses Stet's look, icons, tabs, dialog, toasts, shortcuts, list_keys and zoomable. It leaves
 out tooltips, since all but one button shows its own words. The puzzle's mat isn't zoomable, since
-its camera follows the paper, and on a phone a drag there should scroll to the notebook.
+its camera follows the paper, and on a phone a drag there should scroll to the notebook. The
+offer to go back and the notice of a damaged link aren't toasts, since they stay for a long time and
+a toast would cover the notebook's corner. The offer doesn't use undo, since it holds just one
+strip, which isn't always the latest.
