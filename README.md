@@ -20,6 +20,12 @@ Node 22.15 or later to run or test.
     stet prove          # proves the claims
     stet release        # writes the site to site/dist
 
+## A question for the owner
+
+- Should a strip that has only a shape chosen displace the offer of one with marks or a working? It
+  does, since the rule for which strip is offered hasn't changed. So N, B and then N again still
+  loses the work.
+
 ## What the owner has decided
 
 - A reload may drop a half-made prediction, the offer to go back, and "Fold your own".
@@ -30,14 +36,45 @@ Node 22.15 or later to run or test.
 - "Turned around" means rotated, from either end, so a mirror image is a fair wrong choice. Two
   choices at Hatchling are fine, and marks are judged by each arm's count.
 
+## Working it out
+
+- "Work it out" is offered while a strip waits for a prediction, and beside "Try again". It has no
+  shortcut. It uses up the strip's first try at once, in every tab, and the page says that it gives
+  up the star for as long as the strip could score.
+- Working never changes stars, streak or best, and a strip whose working has begun can never score.
+- A working begins afresh, from the closed packet. "Back to predicting" closes the packet, and brings
+  back the shape and marks. In between, A to D and U do nothing.
+- The last fold opens first. Arms are numbered from the pin, and layers from the left, walking from
+  the pin. Each question starts from the real strip, and shows its arms and their clipped layers.
+- An answer is a turn for the new corner, and a share of each arm's notches between that arm, a of m,
+  and arm 2m + 1 − a. So it always has one notch for each clipped layer. At first there's no turn,
+  and all the notches stay.
+- No fold opens, and nothing singles out its answer, until "Open it" is pressed with a turn chosen.
+  The slider and Replay reach only what has been opened.
+- "Right" or "Not quite" comes once the fold has opened, with an explanation. A miss is circled: the
+  corner if it's wrong, or else the first arm whose count differs.
+- The last opening says how many were right, names the shape and the notched segments, and offers
+  only "Next strip".
+
+## Which mark was wrong
+
+- While predicting, each mark shows its segment's number.
+- When an unfolding blames an arm before the last stage, the marks that fold into it are named and
+  picked out, all alike.
+- Once "Show the answer" has opened the strip, the drawing shows right marks, wrong marks and missed
+  notches, each with its number and its own outline. The verdict lists them too.
+
 ## Leaving a strip, links and keys
 
 - When N, "New strip" or a level's button replaces a strip that's waiting for a prediction, even
   after "Try again", the page offers "Back to the last strip". That brings back the strip, its
   level, the chosen shape and the marks in their order. The strip that it replaces isn't counted as
   tried.
-- The offer ends when it's used, or when a shape is chosen on a newer strip. Until then it's for the
-  strip that was left last, except that one with no shape chosen never displaces one that has.
+- An unfinished working is offered like a strip with a shape chosen. It comes back at the same
+  opening, with the answers so far.
+- The offer ends when it's used, or when a segment is marked or "Work it out" is pressed on a newer
+  strip. Until then it's for the strip that was left last, except that one with no shape chosen never
+  displaces one that has.
 - Leaving a strip and coming back never changes the score, or gives a strip another first try.
 - If the address has a `strip` that names none, a random strip is dealt, `strip` is taken out of the
   address, and a notice says so, on either tab, until it's dismissed or another strip is dealt.
