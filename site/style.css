@@ -111,7 +111,7 @@ html, body { background: var(--desk) }
   text-align: center;
 }
 
-.sketch { position: absolute; inset: 0; width: 100%; height: 100% }
+.sketch { position: absolute; inset: 0; width: 100%; height: 100%; overflow: visible }
 .sketch .line { fill: none; stroke: var(--ink); stroke-width: 4px; stroke-linecap: round; stroke-linejoin: round }
 
 .ring { fill: var(--fault); fill-opacity: 0.12; stroke: var(--fault); stroke-width: 3px; stroke-dasharray: 7 5; animation: appear 0.4s }

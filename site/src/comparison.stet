@@ -36,15 +36,20 @@ pub view Comparison(guess: Strip, opened: FoldCount) {
     }
     for arm, count in @counts key arm {
       if count > 0 {
-        <g
-          class="count"
-          data-arm={arm + 1}
-          transform="translate({@sketch.track.middle(arm).svg()})"
-        >
+        // A count makes way for a mark that's picked out on the same spot.
+        is_taken = game.suspects.has(arm)
+        at = if is_taken { @sketch.beside(arm, 25.0) } else { @sketch.track.middle(arm) }
+        <g class="count" data-arm={arm + 1} transform="translate({at.svg()})">
           <circle r="11"/>
           <text dy="0.35em">{count}</text>
         </g>
       }
+    }
+    for mark in game.suspects {
+      <g class="mark suspect" transform="translate({@sketch.track.middle(mark).svg()})">
+        <path d="M0,-18 18,0 0,18 -18,0Z"/>
+        <text dy="0.35em">{mark + 1}</text>
+      </g>
     }
   </svg>
 }

@@ -30,6 +30,7 @@ pub live instant = if @skips_motion and @round.is_moving() {
 }
 
 pub live shown_contradiction = @round.shown_contradiction()
+pub live suspects = @round.suspects()
 
 // A result is saved as soon as it's settled, but the score on show mustn't give it away.
 var progress_before_unfolding = Progress()

@@ -51,6 +51,7 @@ pub view Marking(folds: List<Turn>, marks: List<Size>) {
         // These diamonds tile the grid, so a press goes to the nearest segment.
         <path class="target" d="M0,-{reach} {reach},0 0,{reach} -{reach},0Z"/>
         <circle class="spot" r="11"/>
+        if marks.has(Size(segment)) { <text dy="0.35em">{segment + 1}</text> }
       </g>
     }
   </svg>

@@ -151,3 +151,9 @@ test "a letter takes the focus from a card that isn't chosen, and from nowhere e
     expect tab.is_checked(card) and tab.is_focused(if start == "Shape D" { card } else { start })
   }
 }
+
+test "each mark shows its segment's number, and no other segment does" {
+  tab = open_game(whelp)
+  predict(tab, "D", [7, 2, 4, 4])
+  expect tab.texts(css(".segment text")) == ["2", "7"] and tab.texts("Segment 7") == ["7"]
+}

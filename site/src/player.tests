@@ -6,6 +6,9 @@ import ./geometry { Point }
 // and 6. Shape A has fold 2 reversed, B has folds 2 and 3 swapped, and C has fold 3 reversed.
 pub const whelp = "/?strip=whelp-2"
 
+// This one is folded left, left, right, left and left, and opens to B, with 3, 6, 22 and 27.
+pub const dragon = "/?strip=dragon-1"
+
 // Few frames make for quick tests.
 pub fn open_game(address: Str, browser: Str = "tab") -> BrowserTab {
   tab = open_tab(address, browser: browser)

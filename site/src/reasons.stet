@@ -2,6 +2,7 @@
 import ./choices { Mistake }
 import ./folding { Turn }
 import ./stages { Contradiction, Strip }
+import ./words { numbered }
 
 // The number, counted from 1, of the fold that had just opened.
 pub fn stopping_fold(real: Strip, found: Contradiction) -> Int {
@@ -34,13 +35,19 @@ fn notches(count: Size) -> Text {
 }
 
 pub fn where_notches_land(real: Strip) -> Text {
-  var numbers = real.notches.sorted().map(segment => "{segment + 1}")
-  last = numbers.pop() else return "There are no notches."
-  if numbers.is_empty() {
-    return "Counting from the pin, the notch is in segment {last}."
-  }
+  if real.notches.is_empty() { return "There are no notches." }
+  subject = if real.notches.size == 1 { "notch is" } else { "notches are" }
+  "Counting from the pin, the {subject} in {numbered("segment", real.notches)}."
+}
 
-  "Counting from the pin, the notches are in segments {numbers.join(", ")} and {last}."
+pub fn which_marks_fold_in(suspects: [Size]) -> Text {
+  "{your_marks(suspects, "folds", "fold")} into that arm."
+}
+
+fn your_marks(marks: [Size], verb_for_one: Str, verb_for_more: Str) -> Text {
+  segments = numbered("segment", marks)
+  if marks.size == 1 { return "Your mark on {segments} {verb_for_one}" }
+  "Your marks on {segments} {verb_for_more}"
 }
 
 // This finishes a sentence such as "Shape B is what you'd get if".

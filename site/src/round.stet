@@ -1,5 +1,6 @@
 // One puzzle as it's played: the prediction, and how far the strip has been allowed to move.
 import ./folding { FoldCount, segment_count }
+import ./marks { suspects }
 import ./puzzle { Puzzle }
 import ./stages { Contradiction, Strip, first_contradiction }
 import ./steps { Instant, instant_at, opened_at, ticks_per_step }
@@ -153,6 +154,17 @@ pub fn Round.shown_contradiction(self) -> Contradiction? {
         }
 
   if @is_at_stop() { @contradiction } else { none }
+}
+
+// The marks to name and pick out, once an unfolding has stopped.
+pub fn Round.suspects(self) -> List<Size> {
+  claim if @phase != :judged { result.is_empty() }
+
+  if @phase == :judged and @contradiction is some(found) and @prediction() is some(guess) {
+    return suspects(guess, found)
+  }
+
+  []
 }
 
 // The latest time that the player may see.

@@ -1,4 +1,5 @@
 // A flat drawing of an opened strip, such as someone might make in a notebook.
+import math { pi }
 import ./folding { Turn }
 import ./geometry { Camera, Point }
 import ./pose { opened_pose }
@@ -32,3 +33,11 @@ pub fn Sketch.view_box(self) -> Text { "{-@width / 2.0} {-@height / 2.0} {@width
 
 // The pin stands a little back from the strip's end, to leave room for a mark on the first segment.
 pub fn Sketch.pin(self) -> Point { @track.along(0, -0.18) }
+
+// A place for a label, off the middle of a segment. The side alternates, so that a square of the
+// grid never has more than two, and those are across from each other.
+pub fn Sketch.beside(self, segment: Size, distance: F64) -> Point {
+  (start, middle) = (@track.along(segment, 0.0), @track.middle(segment))
+  heading = (middle.x - start.x).atan2(start.y - middle.y)
+  middle.moved(heading + pi / 2.0, if segment % 2 == 0 { distance } else { -distance })
+}

@@ -50,6 +50,7 @@ view Stopped(guess: Strip, found: Contradiction) {
     <Icon name={icons.circle_pause}/>"Stopped as fold {reasons.stopping_fold(real, found)} opened"
   </h2>
   <p>{reasons.what_went_wrong(real, guess, found)}</p>
+  if not game.suspects.is_empty() { <p>{reasons.which_marks_fold_in(game.suspects)}</p> }
 
   // A wrong shape keeps its secret until the strip shows it up, for the sake of a second try.
   if found.fault is :turn(_) { <Diagnosis/> }

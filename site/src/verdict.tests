@@ -1,6 +1,6 @@
 import test_tabs { BrowserTab, css, wait }
 import ./geometry { Point }
-import ./player { compass, open_game, place, predict, unfold, verdict, whelp }
+import ./player { compass, dragon, open_game, place, predict, unfold, verdict, whelp }
 
 with test_tabs
 
@@ -60,27 +60,32 @@ test "a wrong shape stops the strip at the fold that shows it up" {
 }
 
 test "wrong marks stop it as soon as they're on the wrong arm" {
-  for (marks, fold, reason) in [
+  for (marks, fold, reason, named) in [
     (
       [1, 3, 6],
       3,
       "The shape holds so far, but the circled arm has no notches. Folded back up, your marks put 1 notch there.",
+      some("Your mark on segment 1 folds into that arm."),
     ),
     (
       [2, 3, 7],
       2,
       "The shape holds so far, but the circled arm has 1 notch. Folded back up, your marks put 2 notches there.",
+      some("Your marks on segments 2 and 7 fold into that arm."),
     ),
     (
       [7, 3, 6],
       1,
       "Your shape is right, but the circled segment has a notch that you didn't mark.",
+      none,
     ),
   ] {
     tab = open_game(whelp)
     predict(tab, "D", marks)
     unfold(tab)
-    expect verdict(tab) == ["Stopped as fold {fold} opened", reason]
+    var expected: List<Text> = ["Stopped as fold {fold} opened", reason]
+    if named is some(sentence) { expected.push(sentence) }
+    expect verdict(tab) == expected
     tab.close()
   }
 }
@@ -154,7 +159,8 @@ test "Show the answer opens the rest, and there's no trying again after that" {
   tab = open_game(whelp)
   predict(tab, "A", [1, 2, 3])
   unfold(tab)
-  expect verdict(tab).size == 2 and tab.is_visible("Try again")
+  expect verdict(tab)[2..] == ["Your mark on segment 1 folds into that arm."]
+  expect tab.is_visible("Try again")
   tab.click("Show the answer")
   wait(5s)
   expect tab.value("Move the paper") == "7000" and not tab.is_visible("Try again")
@@ -185,4 +191,42 @@ test "a reload after seeing the answer doesn't pass for a first try" {
   predict(tab, "D", [2, 3, 6])
   unfold(tab)
   expect verdict(tab)[0] == "That's the one"
+}
+
+test "the one mark that folds into the blamed arm is named and picked out, once the strip stops" {
+  tab = open_game(dragon)
+  predict(tab, "B", [3, 6, 22, 28])
+  spot = place(tab, "Segment 28")
+  tab.click("Unfold it")
+  wait(1s)
+  expect tab.count(css(".suspect")) == 0
+  wait(9s)
+  expect verdict(tab)[0] == "Stopped as fold 5 opened"
+  expect verdict(tab)[2] == "Your mark on segment 28 folds into that arm."
+  expect tab.texts(css(".mark")) == ["28"] and place(tab, css(".suspect")) == spot
+}
+
+test "a right mark and a wrong one in the blamed arm are picked out alike" {
+  tab = open_game(whelp)
+  predict(tab, "D", [7, 3, 2])
+  unfold(tab)
+  expect verdict(tab)[0] == "Stopped as fold 2 opened"
+  expect verdict(tab)[2] == "Your marks on segments 2 and 7 fold into that arm."
+  expect tab.texts(css(".mark")) == ["2", "7"] and tab.texts(css(".suspect")) == ["2", "7"]
+  expect counts(tab, 4) == ["", "2", "1", ""]
+}
+
+test "no mark is picked out for a corner, for an arm that has none, or at the last stage" {
+  (shape, marks) = each(("A", [2, 3, 6]), ("D", [7, 3, 6]))
+  tab = open_game(whelp)
+  predict(tab, shape, marks)
+  unfold(tab)
+  expect tab.count(css(".ring")) == 2 and tab.count(css(".mark")) == 0
+
+  // All of these fold into arm 2, and it's arm 1 that's blamed.
+  tab.visit("/?strip=whelp-4")
+  predict(tab, "C", [2, 3, 6])
+  unfold(tab)
+  expect verdict(tab).size == 2 and verdict(tab)[1].ends_with("your marks put no notches there.")
+  expect tab.count(css(".mark")) == 0
 }

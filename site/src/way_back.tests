@@ -1,9 +1,8 @@
 import test_tabs { BrowserTab, css, wait }
-import ./player { open_game, predict, shared_code, unfold, verdict, whelp }
+import ./player { dragon, open_game, predict, shared_code, unfold, verdict, whelp }
 import ./puzzle { deal }
 
 const offer = "Back to the last strip"
-const dragon = "/?strip=dragon-1"
 
 fn waiting(seed: Size, has_shape: Bool) -> Round {
   var round = Round(deal(:whelp, seed))

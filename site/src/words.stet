@@ -39,3 +39,16 @@ pub fn letter(choice: Size) -> Text { "ABCD"[choice..choice + 1] }
 pub fn route(folds: [Turn]) -> Text {
   "From the pin, it turns {creases(folds).map(turn => turn.name).join(", ")}."
 }
+
+// Such as "segment 5", or "layers 1, 2 and 3".
+pub fn numbered(noun: Str, places: [Size]) -> Text {
+  numbers = places.sorted().map(place => "{place + 1}")
+  "{noun}{if places.size == 1 { "" } else { "s" }} {listed(numbers)}"
+}
+
+pub fn listed(items: [Text]) -> Text {
+  require not items.is_empty()
+
+  last = items.size - 1
+  if last == 0 { items[0] } else { "{items[..last].join(", ")} and {items[last]}" }
+}

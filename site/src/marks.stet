@@ -1,0 +1,17 @@
+// What an unfolding shows about each of a prediction's marks.
+import ./stages { Contradiction, Strip, arm_of }
+
+// The marks that fold into the arm that's blamed, from the pin. This isn't given the real strip, so
+// it can't tell which of them is wrong. At the last stage, the ring is round the segment itself.
+pub fn suspects(guess: Strip, found: Contradiction) -> List<Size> {
+  claim every segment: Size {
+    result.has(segment)
+      == (guess.notches.has(segment)
+        and found.opened < guess.folds.size
+        and found.fault == :notches(arm_of(segment, found.opened)))
+  }
+
+  :notches(arm) = found.fault else return []
+  if found.opened >= guess.folds.size { return [] }
+  guess.notches.filter(mark => arm_of(mark, found.opened) == arm).sorted()
+}
