@@ -9,6 +9,7 @@
   --desk: light-dark(#f3ecdf, #151311);
   --ink: light-dark(#2c3542, #e9e3d6);
   --fault: light-dark(#c0264e, #ff8fa8);
+  --success-ink: light-dark(#14774a, #62d39b);
   --card: light-dark(#fffefb, #262320);
   --border: light-dark(#e2dcd0, #433e38);
   --mat: #16483d;

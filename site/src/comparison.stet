@@ -1,6 +1,7 @@
 import ./folding { FoldCount }
 import ./game
-import ./geometry { path_through }
+import ./geometry { Point, path_through }
+import ./marks { Grade, graded }
 import ./paper { Pin }
 import ./ring { Ring }
 import ./sketch { Sketch }
@@ -34,15 +35,21 @@ pub view Comparison(guess: Strip, opened: FoldCount) {
         padding={19.0}
       />
     }
-    for arm, count in @counts key arm {
-      if count > 0 {
+    if game.round.is_answer_out() {
+      for grade in Grade.all {
+        for segment in graded(game.round.puzzle.strip, guess, grade) {
+          <g class="mark {grade.name}" transform="translate({@sketch.track.middle(segment).svg()})">
+            <Outline grade={grade}/>
+            <text dy="0.35em">{segment + 1}</text>
+          </g>
+        }
+      }
+    } else {
+      for arm, count in @counts key arm {
         // A count makes way for a mark that's picked out on the same spot.
         is_taken = game.suspects.has(arm)
         at = if is_taken { @sketch.beside(arm, 25.0) } else { @sketch.track.middle(arm) }
-        <g class="count" data-arm={arm + 1} transform="translate({at.svg()})">
-          <circle r="11"/>
-          <text dy="0.35em">{count}</text>
-        </g>
+        if count > 0 { <Count arm={arm} count={count} at={at}/> }
       }
     }
     for mark in game.suspects {
@@ -52,4 +59,34 @@ pub view Comparison(guess: Strip, opened: FoldCount) {
       </g>
     }
   </svg>
+}
+
+pub view Count(arm: Size, count: Size, at: Point) {
+  <g class="count" data-arm={arm + 1} transform="translate({at.svg()})">
+    <circle r="11"/>
+    <text dy="0.35em">{count}</text>
+  </g>
+}
+
+// Each grade has its own shape, for someone who can't tell the colors apart.
+view Outline(grade: Grade) {
+  match grade {
+    :right => <circle r="14"/>
+    :wrong => {
+      <path class="cross" d="M-17,-17 17,17M17,-17 -17,17"/>
+      <rect x="-12" y="-12" width="24" height="24"/>
+    }
+    :missed => <circle r="14" stroke-dasharray="5 3.8"/>
+  }
+}
+
+pub view Legend() {
+  <ul class="legend" aria-hidden="true">
+    for grade in Grade.all {
+      <li>
+        <svg viewBox="-20 -20 40 40"><g class="mark {grade.name}"><Outline grade={grade}/></g></svg>
+        {grade.title}
+      </li>
+    }
+  </ul>
 }

@@ -1,5 +1,5 @@
 import ./cards { Cards }
-import ./comparison { Comparison }
+import ./comparison { Comparison, Legend }
 import ./game
 import ./marking { Marking }
 import ./puzzle
@@ -36,6 +36,7 @@ view Judging() {
   <Verdict guess={guess}/>
   <h2 class="task">"Your prediction, at the same stage"</h2>
   <div class="pad"><Comparison guess={guess} opened={game.round.opened()}/></div>
+  if game.round.is_answer_out() { <Legend/> }
 }
 
 view Predicting(sheet: Worksheet) {

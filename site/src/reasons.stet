@@ -1,6 +1,7 @@
 // The sentences that say why the unfolding stopped.
 import ./choices { Mistake }
 import ./folding { Turn }
+import ./marks { Grade, graded }
 import ./stages { Contradiction, Strip }
 import ./words { numbered }
 
@@ -42,6 +43,20 @@ pub fn where_notches_land(real: Strip) -> Text {
 
 pub fn which_marks_fold_in(suspects: [Size]) -> Text {
   "{your_marks(suspects, "folds", "fold")} into that arm."
+}
+
+pub fn how_marks_fared(real: Strip, guess: Strip) -> Text {
+  var sentences = List<Text>()
+  for grade in Grade.all {
+    segments = graded(real, guess, grade)
+    if segments.is_empty() { continue }
+    sentences.push(match grade {
+      :right | :wrong => "{your_marks(segments, "is", "are")} {grade.name}."
+      :missed => "You missed {numbered("segment", segments)}."
+    })
+  }
+
+  sentences.join(" ")
 }
 
 fn your_marks(marks: [Size], verb_for_one: Str, verb_for_more: Str) -> Text {

@@ -125,6 +125,11 @@ pub fn Round.opened(self) -> FoldCount {
   max(@clock - opened_at(@puzzle.fold_count(), 0), 0) / ticks_per_step
 }
 
+// Whether "Show the answer" has opened the whole strip.
+pub fn Round.is_answer_out(self) -> Bool {
+  @phase == :revealed and @opened() == @puzzle.fold_count()
+}
+
 // The step that the strip is drawn in.
 pub fn Round.instant(self) -> Instant {
   claim never panics

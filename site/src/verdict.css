@@ -9,7 +9,7 @@
   background: color-mix(in oklab, var(--tone) 11%, transparent);
 }
 
-.solved { --tone: light-dark(#14774a, #62d39b) }
+.solved { --tone: var(--success-ink) }
 .stopped { --tone: var(--fault) }
 
 h2 { display: flex; align-items: center; gap: 0.45rem; color: var(--tone); font: 700 1.35rem/1.2 var(--font-heading) }

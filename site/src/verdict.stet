@@ -21,7 +21,7 @@ pub view Verdict(guess: Strip) {
           "The last fold opens first. The strip will stop if it parts ways with your prediction."
         </p>
       } else if game.round.phase == :revealed {
-        <Revealed/>
+        <Revealed guess={guess}/>
       } else if game.round.contradiction is some(found) {
         <Stopped guess={guess} found={found}/>
       } else {
@@ -56,9 +56,10 @@ view Stopped(guess: Strip, found: Contradiction) {
   if found.fault is :turn(_) { <Diagnosis/> }
 }
 
-view Revealed() {
+view Revealed(guess: Strip) {
   <h2><Icon name={icons.eye}/>"It opens to shape {words.letter(game.round.puzzle.answer())}"</h2>
   <p>{reasons.where_notches_land(game.round.puzzle.strip)}</p>
+  <p>{reasons.how_marks_fared(game.round.puzzle.strip, guess)}</p>
   <Diagnosis/>
 }
 

@@ -167,6 +167,7 @@ test "Show the answer opens the rest, and there's no trying again after that" {
   expect verdict(tab) == [
     "It opens to shape D",
     "Counting from the pin, the notches are in segments 2, 3 and 6.",
+    "Your marks on segments 2 and 3 are right. Your mark on segment 1 is wrong. You missed segment 6.",
     "Shape A is what you'd get if fold 2 had gone right.",
   ]
 }
@@ -229,4 +230,38 @@ test "no mark is picked out for a corner, for an arm that has none, or at the la
   unfold(tab)
   expect verdict(tab).size == 2 and verdict(tab)[1].ends_with("your marks put no notches there.")
   expect tab.count(css(".mark")) == 0
+}
+
+fn grades(tab: BrowserTab) -> List<List<Text>> {
+  ["right", "wrong", "missed"].map(grade => tab.texts(css(".sketch .{grade}")))
+}
+
+test "once the answer is out, the drawing has right marks, wrong marks and missed notches" {
+  tab = open_game(dragon)
+  predict(tab, "B", [3, 6, 22, 28])
+  spots = [28, 27].map(segment => place(tab, "Segment {segment}"))
+  unfold(tab)
+  tab.click("Show the answer")
+  wait(5s)
+  expect tab.count(css(".mark")) == 0
+  wait(2s)
+  expect grades(tab) == [["3", "6", "22"], ["28"], ["27"]]
+  expect ["wrong", "missed"].map(grade => place(tab, css(".sketch .{grade}"))) == spots
+  expect verdict(tab)[2]
+    == "Your marks on segments 3, 6 and 22 are right. Your mark on segment 28 is wrong. You missed segment 27."
+
+  // Their shapes differ, and the legend has one of each.
+  expect tab.count(css(".sketch rect")) == 1 and tab.count(css(".sketch .wrong rect")) == 1
+  expect tab.texts(css(".sketch [stroke-dasharray] + text")) == ["27"]
+  expect tab.count(css(".legend .mark")) == 3
+}
+
+test "marks on a wrong shape are graded by their segments' numbers" {
+  tab = open_game(whelp)
+  predict(tab, "C", [2, 3, 6])
+  unfold(tab)
+  tab.click("Show the answer")
+  wait(5s)
+  expect grades(tab) == [["2", "3", "6"], [], []]
+  expect verdict(tab)[2] == "Your marks on segments 2, 3 and 6 are right."
 }
