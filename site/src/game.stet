@@ -134,12 +134,12 @@ pub fn show_answer() {
   look_at_mat()
 }
 
-pub fn choose(choice: Size) {
-  @round.choose(choice)
-  @way_back.end_if_chosen(@round)
-}
+pub fn choose(choice: Size) { @round.choose(choice) }
 
-pub fn toggle_mark(segment: Size) { @round.toggle_mark(segment) }
+pub fn toggle_mark(segment: Size) {
+  @round.toggle_mark(segment)
+  @way_back.end_if_begun(@round)
+}
 
 pub fn replay() { @round.play(0, @round.limit()) }
 

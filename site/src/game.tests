@@ -68,7 +68,6 @@ fn Model.choose(edit self, tab: BrowserTab, choice: Size) {
   tab.press(["a", "b", "c", "d"][choice])
   if @status != :predicting or choice >= @puzzle.choices.size { return }
   @choice = choice
-  @offer = none
 }
 
 fn Model.can_mark(self) -> Bool { @status == :predicting and @choice is not none }
@@ -78,6 +77,7 @@ fn Model.mark(edit self, tab: BrowserTab, segment: Size) {
   others = @marks.filter(mark => mark != segment)
   @marks = if @marks.has(segment) { others } else { others + [segment] }
   if @marks.size > @puzzle.snip.layers { @marks = @marks[1..] }
+  @offer = none
 }
 
 fn Model.unfold(edit self, tab: BrowserTab) {
@@ -237,7 +237,7 @@ fn Model.heading(self) -> Text? {
 // Moves that are wholly random would seldom finish a prediction, so most of them carry a game on.
 fn Model.likely_moves(self) -> List<Move> {
   match @status {
-    :predicting if @offer is not none => [:go_back, :go_back, :new_strip, :choose_any]
+    :predicting if @offer is not none => [:go_back, :go_back, :new_strip, :choose_any, :mark_any]
     :predicting if @choice is none => [:choose_any, :choose_any, :choose_right]
     :predicting if not @is_ready() => [:mark_right, :mark_right, :mark_until_full, :new_strip]
     :predicting if @tries == 0 => [:unfold]
@@ -255,7 +255,10 @@ test "whatever is played, the page agrees with a plain model" {
   var model = Model { puzzle: deal(level, 1) }, headings = Set<Text>()
   var had_marks_back = false
   tab = open_game("/?strip={model.puzzle.code()}")
-  for _ in 0..250 {
+  endings = ["You saw it coming", "That's the one", "Stopped", "It opens to"]
+  for played in 0..600 {
+    has_seen_all = had_marks_back and endings.all(it => headings.any(seen => seen.starts_with(it)))
+    if played >= 250 and has_seen_all { break }
     moves: List<Move> = if rng.chance(0.3) { Move.all } else { model.likely_moves() }
     move = moves[rng.below(moves.size)]
     if move == :go_back and model.offer is some(left) and not left.marks.is_empty() {
@@ -269,7 +272,5 @@ test "whatever is played, the page agrees with a plain model" {
 
   // The play went back to a half-made prediction, and came to every kind of ending.
   expect had_marks_back
-  for ending in ["You saw it coming", "That's the one", "Stopped", "It opens to"] {
-    expect headings.any(heading => heading.starts_with(ending))
-  }
+  for ending in endings { expect headings.any(heading => heading.starts_with(ending)) }
 }

@@ -29,11 +29,12 @@ pub fn WayBack.leave(edit self, round: Round) {
   if round.choice is not none or @left?.choice is none { @left = round }
 }
 
-// Once a shape has been chosen on the newer strip, going back would throw that away.
-pub fn WayBack.end_if_chosen(edit self, newer: Round) {
-  claim if newer.choice is none { identical(self, old self) } else { not @is_offered() }
+// Once the newer strip has a mark, going back would throw that away. A shape isn't enough, since B
+// is next to N, and may be part of the same slip.
+pub fn WayBack.end_if_begun(edit self, newer: Round) {
+  claim if newer.marks.is_empty() { identical(self, old self) } else { not @is_offered() }
 
-  if newer.choice is not none { @left = none }
+  if not newer.marks.is_empty() { @left = none }
 }
 
 // The round just as it was left, so a second try is still a second try.

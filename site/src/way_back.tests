@@ -34,11 +34,12 @@ test "a strip that has been unfolded is offered only after Try again, as a secon
   expect back.marks == [5, 1, 2] and not back.is_first_try
 }
 
-test "the offer ends just when a newer strip has a shape chosen" (has_shape: Bool) {
-  var way_back = WayBack()
+test "the offer ends just when a newer strip has a mark" (has_shape: Bool, has_mark: Bool) {
+  var way_back = WayBack(), newer = waiting(2, has_shape)
   way_back.leave(waiting(1, true))
-  way_back.end_if_chosen(waiting(2, has_shape))
-  expect way_back.is_offered() == not has_shape
+  if has_mark { newer.toggle_mark(0) }
+  way_back.end_if_begun(newer)
+  expect way_back.is_offered() == not has_mark
 }
 
 fn marked(tab: BrowserTab) -> List<Int> {
@@ -53,7 +54,7 @@ test "a strip that's left by a slip comes back as it was, and still scores" with
   tab = open_game(dragon)
   predict(tab, "B", [3, 6, 22])
   expect not tab.is_visible(offer)
-  tab.press("n")
+  for key in ["n", "b"] { tab.press(key) }
   tab.click(offer)
   expect tab.is_checked("Shape B") and marked(tab) == [3, 6, 22]
   expect tab.is_visible("Mark 1 more segment.") and not tab.is_visible(offer)
@@ -74,7 +75,7 @@ test "going back passes over strips with no shape chosen, and brings back the le
   expect level_on(tab) == ["Dragon"]
 }
 
-test "choosing a shape on a newer strip ends the offer, but a key for no shape doesn't"
+test "marking a segment on a newer strip ends the offer, but choosing a shape doesn't"
     with test_tabs {
   tab = open_game(dragon)
   predict(tab, "B", [3])
@@ -82,6 +83,12 @@ test "choosing a shape on a newer strip ends the offer, but a key for no shape d
   for key in ["c", "u", "r"] { tab.press(key) }
   expect tab.is_visible(offer)
   if each(true, false) { tab.click("Shape A") } else { tab.press("a") }
+  expect tab.is_visible(offer)
+  tab.click("Segment 1")
+  expect not tab.is_visible(offer)
+
+  // Taking the mark back doesn't renew it.
+  tab.click("Segment 1")
   expect not tab.is_visible(offer)
 }
 
