@@ -96,7 +96,7 @@ pub type Fault = turn(crease: Size) | notches(arm: Size)
 pub data Contradiction { opened: FoldCount, fault: Fault }
 
 // A wrong turn comes first, since notches mean little on the wrong shape.
-fn fault_between(real: Stage, guess: Stage) -> Fault? {
+pub fn fault_between(real: Stage, guess: Stage) -> Fault? {
   require real.turns.size == guess.turns.size
   require real.notch_counts.size == guess.notch_counts.size
   claim (result is none) == (real == guess)
@@ -106,6 +106,9 @@ fn fault_between(real: Stage, guess: Stage) -> Fault? {
   }
 
   claim if result is some(:notches(_)) { real.turns == guess.turns }
+  claim if result is some(:notches(at)) {
+    every arm in 0..at { real.notch_counts[arm] == guess.notch_counts[arm] }
+  }
 
   for crease, turn in real.turns {
     if turn != guess.turns[crease] { return :turn(crease) }
