@@ -1,13 +1,17 @@
 // One puzzle as it's played: the prediction, and how far the strip has been allowed to move.
-import ./folding { FoldCount, segment_count }
+import ./folding { FoldCount, Turn, segment_count }
 import ./marks { suspects }
 import ./puzzle { Puzzle }
 import ./stages { Contradiction, Strip, first_contradiction }
 import ./steps { Instant, instant_at, opened_at, ticks_per_step }
+import ./working { Working }
 
 // A prediction is `judged` when the unfolding has stopped, and `revealed` if it was wrong and the
-// player has asked to see the rest.
-pub type Phase = predicting | unfolding | judged | revealed
+// player has asked to see the rest. While the strip is being worked out, the prediction is set
+// aside.
+pub type Phase = predicting | unfolding | judged | revealed | working(Working)
+
+fn Phase.is_judging(self) -> Bool { self is :unfolding | :judged | :revealed }
 
 pub type Round {
   pub readonly puzzle: Puzzle,
@@ -30,15 +34,14 @@ pub type Round {
   }
   claim 0 <= @clock <= @goal <= opened_at(@puzzle.fold_count(), @puzzle.fold_count())
   // Nothing opens before there's a whole prediction, and what's judged is that prediction.
-  claim if @phase == :predicting {
-    @goal <= opened_at(@puzzle.fold_count(), 0)
-  } else {
+  claim if @phase == :predicting { @goal <= opened_at(@puzzle.fold_count(), 0) }
+  claim if @phase.is_judging() {
     @marks.size == @puzzle.snip.layers
       and @choice is some(choice)
       and @contradiction == first_contradiction(@puzzle.strip, predicted(@puzzle, choice, @marks))
   }
   // It passes just when it has the right shape, and its marks are on the notches.
-  claim if @phase != :predicting {
+  claim if @phase.is_judging() {
     (@contradiction is none) == is_right(@puzzle, @choice, @marks)
   }
   // The unfolding heads for the first contradiction, and only passes it when it's asked to.
@@ -50,8 +53,20 @@ pub type Round {
     if old @phase == :unfolding { identical(self, old self) }
   }
   // There's no contradiction to show before a prediction is in, and no answer after a right one.
-  claim if @phase == :predicting { @contradiction is none }
+  claim if not @phase.is_judging() { @contradiction is none }
   claim if @phase == :revealed { @contradiction is not none }
+  // A working is of this strip, is never a first try, and opens no fold that it hasn't answered
+  // for.
+  claim if @phase is :working(working) {
+    reach = opened_at(@puzzle.fold_count(), working.answered())
+    working.real == @puzzle.strip
+      and not @is_first_try
+      and @goal <= reach
+      and if working.status == :opening { @goal == reach and @is_moving() }
+  }
+  claim every method except [advance] {
+    if old @is_opening() { identical(self, old self) }
+  }
   // Every move goes by `may_follow`, and only asking for the answer shows it.
   claim every method { may_follow(old self, self) }
   claim every method except [show_answer] { (@phase == :revealed) == (old @phase == :revealed) }
@@ -60,16 +75,32 @@ pub type Round {
 spec fn may_follow(before: Round, after: Round) -> Bool {
   was_wrong = before.phase == :judged and before.contradiction is not none
   is_retry = was_wrong and after.phase == :predicting
+  is_working = after.phase is :working(_)
+  is_closed = after.clock == opened_at(after.puzzle.fold_count(), 0)
   is_in_order = match (before.phase, after.phase) {
-    (:predicting, :unfolding) => after.clock == opened_at(after.puzzle.fold_count(), 0)
+    (:predicting, :unfolding) => is_closed
     (:unfolding, :judged) => after.clock == stop_for(after.puzzle, after.contradiction)
     (:judged, :revealed) | (:judged, :predicting) => was_wrong
+    (:working(was), :working(now)) => {
+      was.answered() <= now.answered()
+        and if now.status == :checked and was.status != :checked {
+          was.status == :opening
+            and after.clock == opened_at(after.puzzle.fold_count(), now.answered())
+        }
+    }
+    (_, :working(now)) => {
+      (before.phase == :predicting or was_wrong)
+        and is_closed
+        and now.opened == 0
+        and now.is_fresh()
+    }
+    (:working(was), :predicting) => is_closed and not was.is_finished()
     else => after.phase == before.phase
   }
 
   is_in_order
     and after.puzzle == before.puzzle
-    and after.is_first_try == (before.is_first_try and not is_retry)
+    and after.is_first_try == (before.is_first_try and not is_retry and not is_working)
     and if before.phase != :predicting or after.phase != :predicting {
       after.choice == before.choice and after.marks == before.marks
     }
@@ -112,6 +143,15 @@ pub fn Round.marks_left(self) -> Size { @puzzle.snip.layers - @marks.size }
 pub fn Round.is_moving(self) -> Bool { @clock < @goal }
 pub fn Round.is_solved(self) -> Bool { @phase == :judged and @contradiction is none }
 
+pub fn Round.working(self) -> Working? {
+  if @phase is :working(working) { working } else { none }
+}
+
+// Whether the strip is on its way to a verdict, which can't be interrupted.
+pub fn Round.is_opening(self) -> Bool {
+  @phase == :unfolding or (@phase is :working(working) and working.status == :opening)
+}
+
 pub fn Round.can_unfold(self) -> Bool {
   @phase == :predicting and @choice is not none and @marks_left() == 0
 }
@@ -143,6 +183,11 @@ pub fn Round.instant(self) -> Instant {
       }
   }
 
+  // Nor is one that a working hasn't answered for.
+  claim if result.step is :open(fold) and @phase is :working(working) {
+    fold > working.fold() or (fold == working.fold() and working.status != :asking)
+  }
+
   instant_at(@puzzle.fold_count(), @clock)
 }
 
@@ -150,14 +195,15 @@ pub fn Round.is_at_stop(self) -> Bool { @clock == stop_for(@puzzle, @contradicti
 
 // The contradiction to circle. That's only while the strip is at its stage, where the place is out.
 pub fn Round.shown_contradiction(self) -> Contradiction? {
+  spec blamed = if @phase is :working(working) { working.miss() } else { @contradiction }
   claim result
-    == if @contradiction is some(found)
-        and @clock == opened_at(@puzzle.fold_count(), found.opened) {
-          @contradiction
-        } else {
-          none
-        }
+    == if blamed is some(found) and @clock == opened_at(@puzzle.fold_count(), found.opened) {
+      blamed
+    } else {
+      none
+    }
 
+  if @phase is :working(working) and @clock == @limit() { return working.miss() }
   if @is_at_stop() { @contradiction } else { none }
 }
 
@@ -178,6 +224,7 @@ pub fn Round.limit(self) -> Int {
     :predicting => opened_at(@puzzle.fold_count(), 0)
     :unfolding | :judged => stop_for(@puzzle, @contradiction)
     :revealed => stop_for(@puzzle, none)
+    :working(working) => opened_at(@puzzle.fold_count(), working.answered())
   }
 }
 
@@ -242,12 +289,12 @@ pub fn Round.advance(edit self, ticks: Size) {
 
   @clock = min(@clock + ticks, @goal)
   if @phase == :unfolding and @clock == @goal { @phase = :judged }
+  if @clock == @goal and edit @phase is :working(working) { working.check() }
 }
 
-// Plays as much of the time between `from` and `to` as the player may see. An unfolding can't be
-// interrupted.
+// Plays as much of the time between `from` and `to` as the player may see.
 pub fn Round.play(edit self, from: Size, to: Size) {
-  if @phase == :unfolding { return }
+  if @is_opening() { return }
   goal = min(to, @limit())
   @clock = min(from, goal)
   @goal = goal
@@ -276,6 +323,68 @@ pub fn Round.retry(edit self) {
   @phase = :predicting
   @is_first_try = false
   @contradiction = none
+  @goal = opened_at(@puzzle.fold_count(), 0)
+  @clock = @goal
+}
+
+pub fn Round.work_it_out(edit self) {
+  claim if old @phase == :predicting or (old @phase == :judged and old @contradiction is not none) {
+    @phase is :working(_)
+  } else {
+    identical(self, old self)
+  }
+
+  @retry()
+  if @phase != :predicting { return }
+  @phase = :working(Working(@puzzle.strip))
+  @is_first_try = false
+  @goal = opened_at(@puzzle.fold_count(), 0)
+  @clock = @goal
+}
+
+pub fn Round.choose_turn(edit self, turn: Turn) {
+  if edit @phase is :working(working) { working.choose_turn(turn) }
+}
+
+pub fn Round.move_notch(edit self, from: Size) {
+  if edit @phase is :working(working) { working.move_notch(from) }
+}
+
+// Opens just the fold in question, wherever the slider had been left.
+pub fn Round.open_fold(edit self) {
+  claim if old @phase is :working(was) and was.status == :asking and was.turn is not none {
+    @is_opening()
+      and @clock == opened_at(@puzzle.fold_count(), was.opened)
+      and @goal == @clock + ticks_per_step
+  } else {
+    identical(self, old self)
+  }
+
+  if edit @phase is :working(working) and working.status == :asking and working.turn is not none {
+    working.open()
+    @clock = opened_at(@puzzle.fold_count(), working.opened)
+    @goal = @clock + ticks_per_step
+  }
+}
+
+pub fn Round.go_on(edit self) {
+  if edit @phase is :working(working) and working.status == :checked {
+    working.go_on()
+    @goal = opened_at(@puzzle.fold_count(), working.answered())
+    @clock = @goal
+  }
+}
+
+pub fn Round.back_to_predicting(edit self) {
+  claim if old @phase is :working(was) and was.status != :opening and not was.is_finished() {
+    @phase == :predicting
+  } else {
+    identical(self, old self)
+  }
+
+  :working(working) = @phase else return
+  if working.status == :opening or working.is_finished() { return }
+  @phase = :predicting
   @goal = opened_at(@puzzle.fold_count(), 0)
   @clock = @goal
 }

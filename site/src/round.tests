@@ -57,9 +57,42 @@ test "a mark is taken back by pressing it again, and an extra one moves the olde
   expect round.marks == [6] and round.marks_left() == 1
 }
 
-type Move = choose(u8) | mark(u8) | unfold | advance(u16) | play(u16, u16) | show_answer | retry
+test "a working opens one fold for each answer, and gives the prediction back as it was" {
+  var round = predicting(:mirrored)
+  before = copy round
+  round.work_it_out()
+  round.open_fold()
+  round.play(forever, forever)
+  expect round.clock == 4000 and not round.is_first_try
+  round.choose_turn(:left)
+  round.play(0, 0)
+  round.open_fold()
+  round.advance(999)
+  expect round.clock == 4999 and round.is_opening()
+  round.advance(forever)
+  round.go_on()
+  round.play(forever, forever)
+  expect round.clock == 5000 and round.working()?.opened == 1
+  round.back_to_predicting()
+  expect round.clock == 4000 and round.can_unfold() and round.prediction() == before.prediction()
+}
 
-test "no moves change a prediction that's being judged" (
+type Move =
+  | choose(u8)
+  | mark(u8)
+  | unfold
+  | advance(u16)
+  | play(u16, u16)
+  | show_answer
+  | retry
+  | work_it_out
+  | choose_turn(Turn)
+  | move_notch(u8)
+  | open_fold
+  | go_on
+  | back_to_predicting
+
+test "no moves change a prediction that's being judged, or is set aside" (
   level: Level,
   seed: Size,
   moves: List<Move>,
@@ -75,6 +108,12 @@ test "no moves change a prediction that's being judged" (
       :play(from, to) => round.play(from, to)
       :show_answer => round.show_answer()
       :retry => round.retry()
+      :work_it_out => round.work_it_out()
+      :choose_turn(turn) => round.choose_turn(turn)
+      :move_notch(arm) => round.move_notch(arm % 33)
+      :open_fold => round.open_fold()
+      :go_on => round.go_on()
+      :back_to_predicting => round.back_to_predicting()
     }
 
     expect Set.of(round.marks).size == round.marks.size

@@ -7,7 +7,7 @@ import ./words
 // A button to watch each step again, and a slider to move the paper by hand.
 pub view Timeline() {
   live steps = all_steps(game.round.puzzle.fold_count())
-  live is_locked = game.round.phase == :unfolding
+  live is_locked = game.round.is_opening()
 
   <div class="timeline">
     <button
