@@ -47,7 +47,7 @@ pub view Comparison(guess: Strip, opened: FoldCount) {
     } else {
       for arm, count in @counts key arm {
         // A count makes way for a mark that's picked out on the same spot.
-        is_taken = game.suspects.has(arm)
+        is_taken = game.suspects.has(Size(arm))
         at = if is_taken { @sketch.beside(arm, 25.0) } else { @sketch.track.middle(arm) }
         if count > 0 { <Count arm={arm} count={count} at={at}/> }
       }

@@ -22,7 +22,12 @@ pub type Progress {
   last_scored: Text = "",
 }
   // Nothing but a round's result changes the score.
-  claim every method except [record] { identical(self, Progress { ..old self, level: @level }) }
+  claim every method except [record, give_up_first_try] {
+    identical(self, Progress { ..old self, level: @level })
+  }
+  claim every method except [record] {
+    identical(@stars, old @stars) and @streak == old @streak and @best_streak == old @best_streak
+  }
   // A strip that has had its first try never gets another, whatever is played in between.
   claim every method {
     every puzzle: Puzzle {
@@ -50,6 +55,16 @@ pub fn Progress.deal_untried(self, level: Level, seed: Size) -> Puzzle {
 }
 
 pub fn Progress.move_to(edit self, level: Level) { @level = level }
+
+// Working a strip out uses up its first try, and is neither a success nor a miss.
+pub fn Progress.give_up_first_try(edit self, puzzle: Puzzle) {
+  claim @has_tried(puzzle) and identical(self, Progress { ..old self, tried: @tried })
+  claim every other: Puzzle {
+    if other.code() != puzzle.code() { @has_tried(other) == (old self).has_tried(other) }
+  }
+
+  @tried.add(puzzle.code())
+}
 
 // Scores a round that has just begun to unfold.
 pub fn Progress.record(edit self, round: Round) {

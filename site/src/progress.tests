@@ -59,3 +59,11 @@ test "a new deal passes over the strips that have been tried, and no others" {
   expect [3, 4, 5, 6, 7].map(seed => progress.deal_untried(:whelp, seed).seed) == [3, 6, 6, 6, 8]
   expect progress.deal_untried(:drake, 4) == deal(:drake, 4)
 }
+
+test "a strip whose first try was given up can neither score nor end the streak" {
+  var progress = Progress()
+  progress.record(played(:whelp, 2, true))
+  progress.give_up_first_try(deal(:dragon, 1))
+  progress.record(played(:dragon, 1, each(true, false)))
+  expect progress.stars_at(:dragon) == 0 and progress.streak == 1 and progress.best_streak == 1
+}

@@ -1,9 +1,22 @@
-// The offer to go back to a strip that was left while it was waiting for a prediction.
+// The offer to go back to a strip that was left while it was waiting for a prediction, or was being
+// worked out.
 import ./round { Round }
 
 pub type WayBack { left: Round? = none }
   // A strip that's being judged, or whose answer was shown, never comes back.
-  claim if @left is some(round) { round.phase == :predicting }
+  claim if @left is some(round) { is_unfinished(round) }
+
+fn is_unfinished(round: Round) -> Bool {
+  claim result == match round.phase {
+    :predicting => true
+    :working(working) => working.fold() > 0 or working.status != :checked
+    :unfolding | :judged | :revealed => false
+  }
+
+  round.phase == :predicting or (round.phase is :working(working) and not working.is_finished())
+}
+
+fn has_work(round: Round) -> Bool { round.choice is not none or round.phase is :working(_) }
 
 pub fn WayBack.new() -> WayBack {
   claim not result.is_offered()
@@ -15,26 +28,33 @@ pub fn WayBack.is_offered(self) -> Bool { @left is not none }
 
 // Call this when a new deal is about to replace `round`.
 pub fn WayBack.leave(edit self, round: Round) {
-  // The offer is for the waiting strip that was left last, unless that would give up a chosen shape
-  // for none.
-  spec would_lose_work =
-    round.choice is none and old @left is some(held) and held.choice is not none
-  claim if round.phase == :predicting and not would_lose_work {
+  // The offer is for the unfinished strip that was left last, unless that would give up a chosen
+  // shape or a working for neither.
+  spec would_lose_work = round.phase == :predicting
+    and round.choice is none
+    and old @left is some(held)
+    and (held.choice is not none or held.phase != :predicting)
+  claim if is_unfinished(round) and not would_lose_work {
     identical(@left, some(round))
   } else {
     identical(self, old self)
   }
 
-  if round.phase != :predicting { return }
-  if round.choice is not none or @left?.choice is none { @left = round }
+  if not is_unfinished(round) { return }
+  if @left is some(held) and has_work(held) and not has_work(round) { return }
+  @left = round
 }
 
-// Once the newer strip has a mark, going back would throw that away. A shape isn't enough, since B
-// is next to N, and may be part of the same slip.
+// Once the newer strip has a mark or a working, going back would throw that away. A shape isn't
+// enough, since B is next to N, and may be part of the same slip.
 pub fn WayBack.end_if_begun(edit self, newer: Round) {
-  claim if newer.marks.is_empty() { identical(self, old self) } else { not @is_offered() }
+  claim if newer.marks.is_empty() and newer.phase == :predicting {
+    identical(self, old self)
+  } else {
+    not @is_offered()
+  }
 
-  if not newer.marks.is_empty() { @left = none }
+  if not newer.marks.is_empty() or newer.phase is :working(_) { @left = none }
 }
 
 // The round just as it was left, so a second try is still a second try.
@@ -44,10 +64,10 @@ pub fn WayBack.go_back(edit self) -> Round? {
   @left.take()
 }
 
-// However many strips are dealt and passed over, a half-made prediction can be had back.
+// However many strips are dealt and passed over, a half-made prediction or working can be had back.
 pub proof fn slips_lose_nothing(before: WayBack, work: Round, passed_over: [Round]) {
-  require work.phase == :predicting and work.choice is not none
-  require every round in passed_over { round.choice is none }
+  require is_unfinished(work) and (work.choice is not none or work.phase is :working(_))
+  require every round in passed_over { round.choice is none and round.phase is not :working(_) }
   claim identical(after_leaving(before, work, passed_over).left, some(work))
 
   if passed_over.size > 0 {

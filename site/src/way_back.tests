@@ -42,6 +42,22 @@ test "the offer ends just when a newer strip has a mark" (has_shape: Bool, has_m
   expect way_back.is_offered() == not has_mark
 }
 
+test "a working is offered like a chosen shape, until its last fold has opened" {
+  var round = waiting(1, false)
+  round.work_it_out()
+  for fold in [3, 2, 1] {
+    round.go_on()
+    round.choose_turn(:left)
+    round.open_fold()
+    for ticks in [999, 1] {
+      round.advance(ticks)
+      var way_back = WayBack()
+      for left in [waiting(2, true), round, waiting(3, false)] { way_back.leave(left) }
+      expect way_back.go_back() == if fold == 1 and ticks == 1 { waiting(2, true) } else { round }
+    }
+  }
+}
+
 fn marked(tab: BrowserTab) -> List<Int> {
   List
     .filled_by(tab.count(css(".segment")), segment => segment + 1)
