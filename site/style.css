@@ -71,12 +71,14 @@ html, body { background: var(--desk) }
   border: 1px solid var(--border);
   border-radius: 18px;
   outline: none;
+  scroll-margin: 0.6rem;
   background: var(--card);
   box-shadow: 0 10px 24px -16px #0006;
 }
 
 .notebook > footer { display: flex; align-items: center; justify-content: space-between; gap: 1rem }
 .notebook > footer p, .pad p { margin: 0 }
+.way-in { padding-top: 0.6rem; border-top: 1px solid var(--border) }
 
 .task {
   display: flex;
@@ -111,6 +113,8 @@ html, body { background: var(--desk) }
   background: radial-gradient(var(--border) 1px, transparent 1.4px) center / 16px 16px, color-mix(in oklab, var(--desk) 40%, transparent);
   text-align: center;
 }
+
+.pad.compact { min-height: 13rem }
 
 .sketch { position: absolute; inset: 0; width: 100%; height: 100%; overflow: visible }
 .sketch .line { fill: none; stroke: var(--ink); stroke-width: 4px; stroke-linecap: round; stroke-linejoin: round }

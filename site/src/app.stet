@@ -21,8 +21,11 @@ const config = site.Config { base: "./" }
 claim never uses round.Round.show_answer except [verdict.ShowAnswer]
 
 // And there's no other way to change the saved score.
-claim never uses Storage.set except [game.record_result, game.remember_level]
+claim never uses Storage.set except [game.record_result, game.give_up_first_try, game.remember_level]
 claim never uses progress.Progress.record except [game.unfold]
+
+// No working begins but by the move that gives up the first try.
+claim never uses round.Round.work_it_out except [game.work_it_out]
 
 // Apart from a link's strip, every deal goes through the one that passes over tried strips.
 claim never uses puzzle.deal except [progress.Progress.deal_untried, puzzle.from_code]

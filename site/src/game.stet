@@ -2,8 +2,10 @@
 import browser
 import router
 import storage
+import ./folding { Turn }
 import ./progress { Progress }
 import ./puzzle { Level, Puzzle, from_code }
+import ./question { question_for }
 import ./round { Round }
 import ./steps { Instant, ticks_per_step }
 import ./way_back { WayBack }
@@ -15,6 +17,8 @@ live saved = storage.slot("progress", Progress())
 
 pub var round = Round(first_puzzle())
 pub live worksheet = worksheet_for(@round)
+pub live question = question_for(@round)
+pub live is_working = @round.phase is :working(_)
 
 var way_back = WayBack()
 pub live can_go_back = @way_back.is_offered()
@@ -44,6 +48,8 @@ pub live progress = if @round.phase == :unfolding {
 // Whether the prediction that was unfolded last counted toward the score.
 pub live was_scored =
   @round.is_first_try and not @progress_before_unfolding.has_tried(@round.puzzle)
+
+pub live could_score = @round.is_first_try and not @saved.value.has_tried(@round.puzzle)
 
 fn first_puzzle() -> Puzzle {
   from_code(router.query("strip") else "") else random_puzzle(@saved.value.level)
@@ -139,6 +145,32 @@ pub fn choose(choice: Size) { @round.choose(choice) }
 pub fn toggle_mark(segment: Size) {
   @round.toggle_mark(segment)
   @way_back.end_if_begun(@round)
+}
+
+pub fn work_it_out() {
+  @round.work_it_out()
+  give_up_first_try()
+  @way_back.end_if_begun(@round)
+  look_at_question()
+}
+
+fn give_up_first_try() {
+  puzzle = copy @round.puzzle
+  @saved.change(it => it.give_up_first_try(puzzle))
+}
+
+// A screen reader reads the heading that gets the focus, which says what fold is next.
+fn look_at_question() {
+  Window.focus("question")
+  Window.scroll_into_view("notebook")
+}
+
+pub fn choose_turn(turn: Turn) { @round.choose_turn(turn) }
+pub fn move_notch(from: Size) { @round.move_notch(from) }
+
+pub fn back_to_predicting() {
+  @round.back_to_predicting()
+  look_at_mat()
 }
 
 pub fn replay() { @round.play(0, @round.limit()) }

@@ -1,3 +1,4 @@
+import ./asking { Asking, WorkItOut }
 import ./cards { Cards }
 import ./comparison { Comparison, Legend }
 import ./game
@@ -8,25 +9,45 @@ import ./worksheet { Worksheet }
 
 // The player's side of the desk, where a prediction is made.
 pub view Notebook() {
-  // Until it's judging, it sees the round only through the worksheet, and can't deal the strip
-  // again from its link. The three moves that it may make return nothing.
+  // Until it's judging, it sees the round only through the worksheet, the question and two Bools, and can't deal the strip
+  // again from its link. The moves that it may make return nothing.
   claim never uses game.round except [
     game.worksheet,
+    game.question,
+    game.is_working,
+    game.could_score,
     game.choose,
     game.toggle_mark,
     game.unfold,
+    game.work_it_out,
+    game.choose_turn,
+    game.move_notch,
+    game.back_to_predicting,
     Judging,
   ]
   claim never uses puzzle.deal except [
     game.worksheet,
+    game.question,
+    game.is_working,
+    game.could_score,
     game.choose,
     game.toggle_mark,
     game.unfold,
+    game.work_it_out,
+    game.choose_turn,
+    game.move_notch,
+    game.back_to_predicting,
     Judging,
   ]
 
-  <section id="notebook" class="notebook" aria-label="Your prediction" tabindex="-1">
-    if game.worksheet is some(sheet) { <Predicting sheet={sheet}/> } else { <Judging/> }
+  <section id="notebook" class="notebook" aria-label={if game.is_working { "Your working" } else { "Your prediction" }} tabindex="-1">
+    if game.worksheet is some(sheet) {
+      <Predicting sheet={sheet}/>
+    } else if game.question is some(question) {
+      <Asking question={question}/>
+    } else {
+      <Judging/>
+    }
   </section>
 }
 
@@ -62,6 +83,7 @@ view Predicting(sheet: Worksheet) {
       "Unfold it"
     </button>
   </footer>
+  <div class="row way-in"><WorkItOut/></div>
 }
 
 fn next_move(sheet: Worksheet) -> Text {

@@ -1,4 +1,5 @@
 import icons { Icon }
+import ./asking { WorkItOut }
 import ./folding { segment_count }
 import ./game
 import ./reasons
@@ -79,6 +80,7 @@ view Actions() {
   <div class="row">
     if game.round.phase == :judged and not game.round.is_solved() {
       <button class="primary" on.click={game.retry()}>"Try again"</button>
+      <WorkItOut/>
       <ShowAnswer/>
       <button class="ghost" on.click={game.next_strip(level)}>"Next strip"</button>
     } else if game.round.is_solved() and game.progress.level_after(level) is some(harder) {

@@ -1,0 +1,30 @@
+import ./comparison { Count }
+import ./folding { Turn }
+import ./geometry { path_through }
+import ./paper { Pin }
+import ./sketch { Sketch }
+import ./words
+
+// A working's arms, each with its number and its notches. `notches` has the arm of each one. The arms
+// beyond those that are `already_out` are the ones that the answer adds.
+pub view Arms(folds: List<Turn>, notches: List<Size>, already_out: Size) {
+  live sketch = Sketch.enlarged(folds)
+  live arms = @sketch.track.segment_count()
+
+  <svg
+    class="sketch"
+    viewBox={@sketch.view_box()}
+    role="img"
+    aria-label={if @arms == 1 { "1 arm." } else { "{@arms} arms. {words.route(folds)}" }}
+  >
+    <path class="line whole" d={path_through(@sketch.track.points)}/>
+    <path class="line inked" d={path_through(@sketch.track.stretch(0, already_out - 1))}/>
+    <Pin at={@sketch.pin()}/>
+    for arm in 0..@arms {
+      count = notches.count(it => it == arm)
+      place = @sketch.beside(arm, if count > 0 { 20.0 } else { 12.0 })
+      <text class="arm" class.notched={count > 0} x={place.x} y={place.y} dy="0.35em">{arm + 1}</text>
+      if count > 0 { <Count arm={arm} count={count} at={@sketch.track.middle(arm)}/> }
+    }
+  </svg>
+}
