@@ -1,5 +1,6 @@
 h2 { outline: none }
 h3.task { font-size: 1rem }
+p { margin: 0.2rem 0 0; font-size: 0.78rem }
 
 .turns { display: flex; flex-wrap: wrap; align-items: center; gap: 0.4rem 0.6rem }
 .turns > div { display: flex; flex: 1 1 auto; gap: 0.4rem }

@@ -4,6 +4,7 @@ import ./arms { Arms }
 import ./folding { Turn, segment_count }
 import ./game
 import ./question { Question }
+import ./sharing { Sharing }
 import ./timeline { arrow }
 
 pub view WorkItOut() {
@@ -32,6 +33,15 @@ pub view Asking(question: Question) {
     }
   </div>
   <Turns chosen={question.turn}/>
+  <div>
+    <h3 class="task"><b>"2"</b> "Where do the notches go?"</h3>
+    <p class="muted">
+      "Half of each arm swings out. Count its layers from the left, walking from the pin."
+    </p>
+  </div>
+  for arm in 0..arms {
+    if not question.clipped_in(arm).is_empty() { <Sharing question={question} arm={arm}/> }
+  }
   <footer>
     <button on.click={game.back_to_predicting()}>"Back to predicting"</button>
   </footer>

@@ -1,5 +1,7 @@
 import test_tabs { css }
-import ./player { compass, dragon, open_game, predict, unfold, verdict, whelp }
+import ./player {
+  answer, compass, counts, dragon, open_game, predict, tallies, unfold, verdict, whelp,
+}
 
 with test_tabs
 
@@ -59,4 +61,25 @@ test "it's offered beside Try again, where there's no star left to give up" {
   for key in ["a", "b", "c", "u"] { tab.press(key) }
   tab.click("Back to predicting")
   expect tab.is_checked("Shape D") and tab.texts(css(".segment text")) == ["2", "3", "7"]
+}
+
+test "the packet shows its clipped layers" {
+  (address, sentence, layers, clipped) = each(
+    (whelp, "Arm 1: layers 6, 7 and 8 of 8 clipped", 8, "6 7 8"),
+    (dragon, "Arm 1: layers 12, 13, 14 and 15 of 32 clipped", 32, "12 13 14 15"),
+  )
+  tab = open_game(address)
+  tab.click("Work it out")
+  expect tab.texts(css(".bundle p")) == [sentence] and tab.count(css(".layers span")) == layers
+  expect tab.texts(css(".clipped")).join(" ") == clipped
+}
+
+test "the notches all stay at first, and can be shared but not added or lost" {
+  tab = open_game(whelp)
+  tab.click("Work it out")
+  expect tallies(tab) == ["3 in arm 1", "0 in arm 2"] and counts(tab, 2) == ["3", ""]
+  for _ in 0..5 { tab.press_in("Move a notch to arm 2", "enter") }
+  expect tallies(tab) == ["0 in arm 1", "3 in arm 2"] and tab.is_focused("Move a notch to arm 2")
+  answer(tab, "left", [1])
+  expect tallies(tab) == ["1 in arm 1", "2 in arm 2"] and counts(tab, 2) == ["1", "2"]
 }

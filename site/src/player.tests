@@ -70,3 +70,16 @@ pub fn place(tab: BrowserTab, target: Str) -> Point {
   [x, y] = numbers.words().list().filter_map(word => word.to_float()) else panic("not a point")
   Point { x, y }
 }
+
+// Answers a working's question with a turn, and by moving a notch to each of these arms.
+pub fn answer(tab: BrowserTab, turn: Str, arms: [Int]) {
+  tab.click("Turn {turn}")
+  for arm in arms { tab.click("Move a notch to arm {arm}") }
+}
+
+pub fn tallies(tab: BrowserTab) -> List<Text> { tab.texts(css(".tally")) }
+
+// The count on each arm of the notebook's drawing, or "" if it has none.
+pub fn counts(tab: BrowserTab, arms: Int) -> List<Text> {
+  List.filled_by(arms, arm => tab.texts(css(".count[data-arm='{arm + 1}']")).join(""))
+}

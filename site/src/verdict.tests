@@ -1,6 +1,6 @@
 import test_tabs { BrowserTab, css, wait }
 import ./geometry { Point }
-import ./player { compass, dragon, open_game, place, predict, unfold, verdict, whelp }
+import ./player { compass, counts, dragon, open_game, place, predict, unfold, verdict, whelp }
 
 with test_tabs
 
@@ -11,11 +11,6 @@ test "the strip can't be unfolded until there's a shape and a mark for each notc
   expect tab.is_disabled("Unfold it")
   tab.click("Segment 6")
   expect not tab.is_disabled("Unfold it")
-}
-
-// The count on each arm of the prediction, or "" if it has none.
-fn counts(tab: BrowserTab, arms: Int) -> List<Text> {
-  List.filled_by(arms, arm => tab.texts(css(".count[data-arm='{arm + 1}']")).join(""))
 }
 
 test "a right prediction unfolds a step at a time, with its marks alongside" {
