@@ -101,6 +101,23 @@ html, body { background: var(--desk) }
   font: 700 0.85rem var(--font-sans);
 }
 
+.verdict {
+  --tone: var(--muted-foreground);
+  display: grid;
+  gap: 0.6rem;
+  align-content: space-between;
+  min-height: 9.2rem;
+  padding: 0.8rem 1rem;
+  border-radius: 12px;
+  background: color-mix(in oklab, var(--tone) 11%, transparent);
+}
+
+.solved { --tone: var(--success-ink) }
+.stopped { --tone: var(--fault) }
+
+.verdict h2 { display: flex; align-items: center; gap: 0.45rem; color: var(--tone); font: 700 1.35rem/1.2 var(--font-heading) }
+.verdict p { margin: 0.25rem 0 0 }
+
 /* A sketch fills whatever room the pad has, and never makes it grow. */
 .pad {
   position: relative;

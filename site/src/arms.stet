@@ -2,12 +2,14 @@ import ./comparison { Count }
 import ./folding { Turn }
 import ./geometry { path_through }
 import ./paper { Pin }
+import ./ring { Ring }
 import ./sketch { Sketch }
+import ./stages { Contradiction }
 import ./words
 
 // A working's arms, each with its number and its notches. `notches` has the arm of each one. The arms
 // beyond those that are `already_out` are the ones that the answer adds.
-pub view Arms(folds: List<Turn>, notches: List<Size>, already_out: Size) {
+pub view Arms(folds: List<Turn>, notches: List<Size>, already_out: Size, miss: Contradiction? = none) {
   live sketch = Sketch.enlarged(folds)
   live arms = @sketch.track.segment_count()
 
@@ -20,6 +22,9 @@ pub view Arms(folds: List<Turn>, notches: List<Size>, already_out: Size) {
     <path class="line whole" d={path_through(@sketch.track.points)}/>
     <path class="line inked" d={path_through(@sketch.track.stretch(0, already_out - 1))}/>
     <Pin at={@sketch.pin()}/>
+    if miss is some(found) {
+      <Ring track={@sketch.track} segments={@arms} contradiction={found} padding={19.0}/>
+    }
     for arm in 0..@arms {
       count = notches.count(it => it == arm)
       place = @sketch.beside(arm, if count > 0 { 20.0 } else { 12.0 })

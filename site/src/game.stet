@@ -168,6 +168,16 @@ fn look_at_question() {
 pub fn choose_turn(turn: Turn) { @round.choose_turn(turn) }
 pub fn move_notch(from: Size) { @round.move_notch(from) }
 
+pub fn open_fold() {
+  @round.open_fold()
+  look_at_mat()
+}
+
+pub fn go_on() {
+  @round.go_on()
+  look_at_question()
+}
+
 pub fn back_to_predicting() {
   @round.back_to_predicting()
   look_at_mat()

@@ -3,6 +3,7 @@ import ./cards { Cards }
 import ./comparison { Comparison, Legend }
 import ./game
 import ./marking { Marking }
+import ./opening { Opening }
 import ./puzzle
 import ./verdict { Verdict }
 import ./worksheet { Worksheet }
@@ -22,6 +23,7 @@ pub view Notebook() {
     game.work_it_out,
     game.choose_turn,
     game.move_notch,
+    game.open_fold,
     game.back_to_predicting,
     Judging,
   ]
@@ -36,6 +38,7 @@ pub view Notebook() {
     game.work_it_out,
     game.choose_turn,
     game.move_notch,
+    game.open_fold,
     game.back_to_predicting,
     Judging,
   ]
@@ -52,6 +55,10 @@ pub view Notebook() {
 }
 
 view Judging() {
+  if game.round.working() is some(working) { <Opening working={working}/> } else { <Unfolding/> }
+}
+
+view Unfolding() {
   guess = game.round.prediction() else return
 
   <Verdict guess={guess}/>

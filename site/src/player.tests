@@ -77,9 +77,24 @@ pub fn answer(tab: BrowserTab, turn: Str, arms: [Int]) {
   for arm in arms { tab.click("Move a notch to arm {arm}") }
 }
 
+pub fn open_fold(tab: BrowserTab, turn: Str, arms: [Int]) {
+  answer(tab, turn, arms)
+  tab.click("Open it")
+  wait(2s)
+}
+
+pub fn work_out(tab: BrowserTab, turn: Str, arms: [Int]) {
+  open_fold(tab, turn, arms)
+  tab.click("Go on")
+}
+
 pub fn tallies(tab: BrowserTab) -> List<Text> { tab.texts(css(".tally")) }
 
 // The count on each arm of the notebook's drawing, or "" if it has none.
 pub fn counts(tab: BrowserTab, arms: Int) -> List<Text> {
   List.filled_by(arms, arm => tab.texts(css(".count[data-arm='{arm + 1}']")).join(""))
+}
+
+pub fn number(tab: BrowserTab, selector: Str, name: Str) -> F64 {
+  (tab.attribute(css(selector), name) else "").to_float() else panic("{selector} has no {name}")
 }

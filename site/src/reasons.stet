@@ -31,7 +31,7 @@ pub fn what_went_wrong(real: Strip, guess: Strip, found: Contradiction) -> Text 
   }
 }
 
-fn notches(count: Size) -> Text {
+pub fn notches(count: Size) -> Text {
   if count == 0 { "no notches" } else { count.with_noun("notch", "notches") }
 }
 

@@ -1,6 +1,8 @@
 import test_tabs { BrowserTab, css, wait }
 import ./geometry { Point }
-import ./player { compass, counts, dragon, open_game, place, predict, unfold, verdict, whelp }
+import ./player {
+  compass, counts, dragon, number, open_game, place, predict, unfold, verdict, whelp,
+}
 
 with test_tabs
 
@@ -83,10 +85,6 @@ test "wrong marks stop it as soon as they're on the wrong arm" {
     expect verdict(tab) == expected
     tab.close()
   }
-}
-
-fn number(tab: BrowserTab, selector: Str, name: Str) -> F64 {
-  (tab.attribute(css(selector), name) else "").to_float() else panic("{selector} has no {name}")
 }
 
 test "the ring is drawn round the corner that the verdict speaks of" {

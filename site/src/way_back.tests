@@ -1,5 +1,8 @@
 import test_tabs { BrowserTab, css, wait }
-import ./player { dragon, open_game, predict, shared_code, unfold, verdict, whelp }
+import ./player {
+  answer, dragon, open_fold, open_game, predict, shared_code, tallies, unfold, verdict, whelp,
+  work_out,
+}
 import ./puzzle { deal }
 
 const offer = "Back to the last strip"
@@ -177,4 +180,29 @@ test "the offer is in sight after a slip, and covers nothing, on a phone too" wi
   for other in tab.bounding_boxes(css(".masthead, .bar, #mat, #notebook")) {
     expect not box.overlaps(other)
   }
+}
+
+test "a working that's left comes back at the same opening, with its answers" with test_tabs {
+  tab = open_game(dragon)
+  tab.click("Work it out")
+  work_out(tab, "left", [2, 2, 2, 2])
+  work_out(tab, "left", [3, 3, 3, 3])
+  answer(tab, "right", [6, 6, 6])
+  for key in ["n", "n", "b"] { tab.press(key) }
+  tab.click(offer)
+  expect shared_code(tab) == "dragon-1" and tab.value("Move the paper") == "8000"
+  expect tab.texts(css("#question")) == ["Open fold 3: 4 arms become 8"]
+  expect tab.is_checked("Turn right") and tallies(tab) == ["1 in arm 3", "3 in arm 6"]
+  work_out(tab, "right", [])
+  work_out(tab, "left", [11])
+  open_fold(tab, "left", [22, 27])
+  expect verdict(tab)[3].starts_with("You got 5 of 5 right.")
+}
+
+test "Work it out on a newer strip ends the offer" with test_tabs {
+  tab = open_game(dragon)
+  tab.press("n")
+  expect tab.is_visible(offer)
+  tab.click("Work it out")
+  expect not tab.is_visible(offer)
 }
