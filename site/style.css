@@ -61,7 +61,10 @@ html, body { background: var(--desk) }
 }
 
 .caption { box-sizing: content-box; min-height: 2lh; margin: 0; padding: 0.9rem 1rem 0; font: 1.15rem/1.25 var(--font-heading); text-align: center }
-.mat { width: 100%; max-height: max(14rem, 100dvh - 12rem) }
+.mat { width: 100%; max-height: max(14rem, 100dvh - var(--other-height, 12rem)) }
+
+/* On a phone, a fold's result has to fit on the screen below the mat. */
+.working { --other-height: 34rem }
 
 .notebook {
   display: flex;
@@ -78,7 +81,6 @@ html, body { background: var(--desk) }
 
 .notebook > footer { display: flex; align-items: center; justify-content: space-between; gap: 1rem }
 .notebook > footer p, .pad p { margin: 0 }
-.way-in { padding-top: 0.6rem; border-top: 1px solid var(--border) }
 
 .task {
   display: flex;
@@ -131,7 +133,7 @@ html, body { background: var(--desk) }
   text-align: center;
 }
 
-.pad.compact { min-height: 13rem }
+.pad.compact { min-height: 19rem }
 
 .sketch { position: absolute; inset: 0; width: 100%; height: 100%; overflow: visible }
 .sketch .line { fill: none; stroke: var(--ink); stroke-width: 4px; stroke-linecap: round; stroke-linejoin: round }
@@ -148,4 +150,5 @@ html, body { background: var(--desk) }
   .caption { min-height: 1lh }
   .mat { flex: 1 1 0; min-height: 0; max-height: none }
   .pad { min-height: 16rem }
+  .pad.compact { min-height: 13rem }
 }

@@ -21,7 +21,12 @@ const config = site.Config { base: "./" }
 claim never uses round.Round.show_answer except [verdict.ShowAnswer]
 
 // And there's no other way to change the saved score.
-claim never uses Storage.set except [game.record_result, game.give_up_first_try, game.remember_level]
+claim never uses Storage.set except [
+  game.record_result,
+  game.give_up_first_try,
+  game.remember_level,
+]
+
 claim never uses progress.Progress.record except [game.unfold]
 
 // No working begins but by the move that gives up the first try.
@@ -75,7 +80,7 @@ view Page() {
 
 view Puzzles() {
   <Levels/>
-  <div class="desk level-{game.round.puzzle.level.name}">
+  <div class="desk level-{game.round.puzzle.level.name}" class.working={game.is_working}>
     <div class="mat-side">
       if game.can_go_back {
         <button class="primary go-back" on.click={game.go_back()}>

@@ -1,5 +1,5 @@
-import test_tabs { css, open_tab, role, wait }
-import ./player { open_game, predict, unfold, verdict, whelp }
+import test_tabs { BrowserTab, css, open_tab, role, wait }
+import ./player { answer, dragon, open_game, predict, unfold, verdict, whelp, work_out }
 import ./puzzle { Level }
 
 with test_tabs
@@ -26,7 +26,7 @@ test "the help leaves a half-made prediction alone" {
   predict(tab, "D", [2])
   tab.click("How to play")
   tab.press("n")
-  expect tab.count(role(:dialog)) == 1
+  expect tab.count(role(:dialog)) == 1 and tab.has_text(role(:dialog), "Work it out")
   tab.click("Got it")
   expect tab.count(role(:dialog)) == 0 and tab.is_visible("Mark 2 more segments.")
 }
@@ -82,6 +82,43 @@ test "the hardest level fits a phone, and the mat comes into view to unfold" {
   expect verdict(tab)[0] == "You saw it coming" and not tab.overflows_horizontally(css("html"))
 }
 
+test "a fold can be worked out by keys alone" {
+  tab = open_game(whelp)
+  tab.press_in("Work it out", "enter")
+  for key in ["tab", "right", "tab", "tab", "space", "space", "space", "tab", "tab", "enter"] {
+    tab.press(key)
+  }
+
+  wait(2s)
+  expect tab.texts(css("[role=status] h2")) == ["Right"]
+  for key in ["tab", "enter"] { tab.press(key) }
+  expect tab.is_focused(css("h2", text: "Open fold 2: 2 arms become 4"))
+}
+
+// Misses have the most to say.
+test "on a phone, each question is in sight, and then the fold opens above its whole result" {
+  set_time_limit(120s)
+  turn = each("left", "right")
+  tab = open_game(dragon)
+  tab.resize(390, 800)
+  for button in ["Work it out", "Go on", "Go on", "Go on", "Go on"] {
+    tab.click(button)
+    wait(1s)
+    expect is_in_sight(tab, "#notebook") and not tab.overflows_horizontally(css("html"))
+    answer(tab, turn, [])
+    tab.click("Open it")
+    wait(400ms)
+    expect is_in_sight(tab, "#mat")
+    wait(2s)
+    expect is_in_sight(tab, "#mat") and is_in_sight(tab, ".verdict.stopped")
+  }
+}
+
+fn is_in_sight(tab: BrowserTab, selector: Str) -> Bool {
+  box = tab.bounding_box(css(selector))
+  box.y >= 0.0 and box.y + box.height <= 800.0
+}
+
 test "nothing panics, whatever is pressed" {
   set_time_limit(5m)
   open_game("/?strip={each(Level.all).name}-1").run_random_steps(80)
@@ -100,5 +137,14 @@ test "nothing panics, whatever is pressed at the folding table" {
   set_time_limit(120s)
   tab = open_game(whelp)
   for button in ["Fold your own", "Alternating"] { tab.click(button) }
+  tab.run_random_steps(40)
+}
+
+test "nothing panics, whatever is pressed in the middle of a working" {
+  set_time_limit(120s)
+  tab = open_game(dragon)
+  tab.click("Work it out")
+  for _ in 0..3 { work_out(tab, "left", []) }
+  answer(tab, "left", [11])
   tab.run_random_steps(40)
 }

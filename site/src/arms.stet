@@ -23,7 +23,7 @@ pub view Arms(folds: List<Turn>, notches: List<Size>, already_out: Size, miss: C
     <path class="line inked" d={path_through(@sketch.track.stretch(0, already_out - 1))}/>
     <Pin at={@sketch.pin()}/>
     if miss is some(found) {
-      <Ring track={@sketch.track} segments={@arms} contradiction={found} padding={19.0}/>
+      <Ring track={@sketch.track} segments={@arms} contradiction={found} padding={30.0}/>
     }
     for arm in 0..@arms {
       count = notches.count(it => it == arm)

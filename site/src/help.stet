@@ -22,6 +22,11 @@ pub view Help(on.close) {
         "first try to earn a star."
       </li>
     </ol>
+    <p>
+      <b>"Work it out "</b>
+      "takes you through a strip one fold at a time. Say which way the new corner turns and where "
+      "the notches go, and then see why. It gives up that strip's star, but your streak is safe."
+    </p>
     <details>
       <summary>"Stuck? Here's a way to think about it"</summary>
       <p>

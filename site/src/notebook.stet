@@ -90,7 +90,7 @@ view Predicting(sheet: Worksheet) {
       "Unfold it"
     </button>
   </footer>
-  <div class="row way-in"><WorkItOut/></div>
+  <div class="row"><WorkItOut/></div>
 }
 
 fn next_move(sheet: Worksheet) -> Text {
