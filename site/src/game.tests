@@ -1,6 +1,7 @@
 // Random play at every level. After each move, the page is compared with a plain model of a game.
 import random
 import test_tabs { BrowserTab, css, wait }
+import ./by_hand { ByHand }
 import ./folding { segment_count }
 import ./player { open_game, shared_code, verdict }
 import ./puzzle { deal }
@@ -25,13 +26,19 @@ type Move =
   | reload
   | reopen_earlier
   | look_away
+  | work_it_out
+  | answer_any
+  | answer_right
+  | open_fold
+  | go_on
+  | back_to_predicting
 
-type Status = predicting | unfolding | stopped | solved | revealed
+type Status = predicting | unfolding | stopped | solved | revealed | working(ByHand)
 
 data Score { stars: Int = 0, streak: Int = 0, best: Int = 0 }
 
-// A strip that was left while it was waiting for a prediction.
-data Left { puzzle: Puzzle, choice: Size?, marks: List<Size>, tries: Int }
+// A strip that was left while it was waiting for a prediction, or being worked out.
+data Left { puzzle: Puzzle, status: Status, choice: Size?, marks: List<Size>, tries: Int }
 
 data Model {
   puzzle: Puzzle,
@@ -53,11 +60,16 @@ fn Model.is_ready(self) -> Bool {
   @status == :predicting and @choice is not none and @marks.size == @puzzle.snip.layers
 }
 
+fn Model.is_opening(self) -> Bool {
+  @status == :unfolding or (@status is :working(hand) and hand.status == :opening)
+}
+
 fn Model.latest_time(self) -> Int {
   folds = @puzzle.level.folds
   opened = match @status {
     :predicting => 0
     :revealed => folds
+    :working(hand) => folds - hand.folds.size + (if hand.status == :asking { 0 } else { 1 })
     else => @stop else folds
   }
 
@@ -114,9 +126,12 @@ fn Model.deal_another(edit self, tab: BrowserTab, edit rng: random.Rng) {
     else => tab.click(@puzzle.level.title)
   }
 
-  is_outranked = @choice is none and @offer is some(earlier) and earlier.choice is not none
-  offer = if @status == :predicting and not is_outranked {
-    some(Left { puzzle: @puzzle, choice: @choice, marks: @marks, tries: @tries })
+  is_outranked = @choice is none
+    and @offer is some(earlier)
+    and (earlier.choice is not none or earlier.status is :working(_))
+  is_mid_working = @status is :working(hand) and not hand.is_finished()
+  offer = if is_mid_working or (@status == :predicting and not is_outranked) {
+    some(Left { puzzle: @puzzle, status: @status, choice: @choice, marks: @marks, tries: @tries })
   } else {
     @offer
   }
@@ -126,10 +141,41 @@ fn Model.deal_another(edit self, tab: BrowserTab, edit rng: random.Rng) {
 }
 
 fn Model.go_back(edit self, tab: BrowserTab) {
-  Left { puzzle, choice, marks, tries } = @offer.take() else return
+  Left { puzzle, status, choice, marks, tries } = @offer.take() else return
   tab.click("Back to the last strip")
   expect shared_code(tab) == puzzle.code()
-  self = Model { puzzle, choice, marks, tries, score: @score, tried: @tried }
+  self = Model { puzzle, status, choice, marks, tries, score: @score, tried: @tried }
+}
+
+fn Model.work(edit self, tab: BrowserTab, move: Move, edit rng: random.Rng) {
+  :working(before) = @status else return
+  var hand = copy before
+  match (hand.status, move) {
+    (:asking, :answer_any) => {
+      moved = List.filled_by(hand.arms.size, arm => Int(rng.below(hand.notches(arm) + 1)))
+      hand.answer(tab, Turn.all[rng.below(2)], moved)
+    }
+    (:asking, :answer_right) => {
+      moved = List.filled_by(hand.arms.size, arm => hand.swinging(arm))
+      hand.answer(tab, hand.true_turn(), moved)
+    }
+    (:asking, :open_fold) if hand.turn is not none => {
+      tab.click("Open it")
+      hand.status = :opening
+    }
+    (:checked, :go_on) if not hand.is_finished() => {
+      tab.click("Go on")
+      hand = hand.next()
+    }
+    (_, :back_to_predicting) if hand.status != :opening and not hand.is_finished() => {
+      tab.click("Back to predicting")
+      @status = :predicting
+      return
+    }
+    else => {}
+  }
+
+  @status = :working(hand)
 }
 
 fn Model.play(edit self, tab: BrowserTab, move: Move, edit rng: random.Rng) {
@@ -146,12 +192,13 @@ fn Model.play(edit self, tab: BrowserTab, move: Move, edit rng: random.Rng) {
     :unfold => @unfold(tab)
     :wait => {
       wait(10s)
+      if edit @status is :working(hand) and hand.status == :opening { hand.status = :checked }
       if @status == :unfolding {
         @status = if @stop is none { :solved } else { :stopped }
         expect tab.value("Move the paper") == "{@latest_time()}"
       }
     }
-    :seek => if @status != :unfolding {
+    :seek => if not @is_opening() {
       time = 500 * rng.below(4 * @puzzle.level.folds + 3)
       tab.type("Move the paper", "{time}")
       expect tab.value("Move the paper") == "{min(time, @latest_time())}"
@@ -175,6 +222,14 @@ fn Model.play(edit self, tab: BrowserTab, move: Move, edit rng: random.Rng) {
       @open_link(tab, copy @tried[rng.below(@tried.size)])
     }
     :look_away => for mode in ["Fold your own", "Puzzles"] { tab.click(mode) }
+    :work_it_out => if @status is :predicting | :stopped {
+      tab.click("Work it out")
+      @status = :working(ByHand(@puzzle))
+      @offer = none
+      @tried.push(@puzzle)
+    }
+    :answer_any | :answer_right | :open_fold | :go_on | :back_to_predicting =>
+      @work(tab, move, edit rng)
   }
 
   if @status != :unfolding { @score_on_show = @score }
@@ -191,17 +246,33 @@ fn Model.expect_on(self, tab: BrowserTab) {
 
   time = tab.value("Move the paper").to_int() else panic("the slider has no number")
   expect time <= @latest_time()
-  is_circled = @status != :predicting
+  is_circled = @status is :unfolding | :stopped | :solved | :revealed
     and @stop is some(opened)
     and time == 1000 * (@puzzle.level.folds + 1 + opened)
-  expect tab.count(css(".ring")) == if is_circled { 2 } else { 0 }
+
+  // A working's miss stays circled in the notebook, even if the paper is moved back.
+  is_missed = @status is :working(work) and work.status == :checked and not work.is_right()
+  rings = if is_circled or (is_missed and time == @latest_time()) {
+    2
+  } else if is_missed {
+    1
+  } else {
+    0
+  }
+
+  expect tab.count(css(".ring")) == rings
+  expect tab.is_visible("Work it out") == (@status is :predicting | :stopped)
+  has_star_to_lose = @status == :predicting and not @tried.has(@puzzle)
+  expect tab.is_visible("This gives up the strip's star.") == has_star_to_lose
   expect tab.is_visible("Show the answer") == (@status == :stopped)
   expect tab.is_visible("Back to the last strip") == (@offer is not none)
   expect verdict(tab).first() == @heading()
 
   // Neither a color nor confetti gives the verdict away before it's spoken.
-  expect tab.count(css(".verdict.solved, .confetti")) == if @status == :solved { 2 } else { 0 }
-  expect tab.count(css(".verdict.stopped")) == if @status == :stopped { 1 } else { 0 }
+  is_green = @status == :solved or @heading() == "Right"
+  expect tab.count(css(".confetti")) == if @status == :solved { 1 } else { 0 }
+  expect tab.count(css(".verdict.solved")) == if is_green { 1 } else { 0 }
+  expect tab.count(css(".verdict.stopped")) == if @status == :stopped or is_missed { 1 } else { 0 }
   may_move_up = @status == :solved and stars == 3 and @puzzle.level != :dragon
   expect tab.texts(css(".verdict button")).any(label => label.starts_with("On to")) == may_move_up
 
@@ -210,6 +281,7 @@ fn Model.expect_on(self, tab: BrowserTab) {
     expect tab.count(css(".mat .notch")) == @puzzle.snip.layers
   }
 
+  if @status is :working(hand) { hand.expect_on(tab, @puzzle.level.folds) }
   if @status != :predicting { return }
 
   expect tab.is_enabled("Unfold it") == @is_ready()
@@ -227,6 +299,7 @@ fn Model.expect_on(self, tab: BrowserTab) {
 fn Model.heading(self) -> Text? {
   match @status {
     :predicting => none
+    :working(hand) => hand.heading()
     :unfolding => "Unfolding…"
     :stopped => "Stopped as fold {@puzzle.level.folds + 1 - try @stop} opened"
     :solved => if @was_scored { "You saw it coming" } else { "That's the one" }
@@ -243,7 +316,13 @@ fn Model.likely_moves(self) -> List<Move> {
     :predicting if @tries == 0 => [:unfold]
     :predicting => [:unfold, :choose_right, :choose_right, :mark_right, :mark_right, :new_strip]
     :unfolding => [:wait]
-    :stopped => [:retry, :retry, :show_answer, :seek]
+    :stopped => [:retry, :retry, :show_answer, :seek, :work_it_out]
+    :working(hand) => match hand.status {
+      :asking if hand.turn is none => [:answer_any, :answer_right]
+      :asking => [:open_fold]
+      :opening => [:wait]
+      :checked => if hand.is_finished() { [:new_strip, :reload] } else { [:go_on] }
+    }
     :solved | :revealed => [:new_strip, :new_strip, :reopen_earlier, :seek]
   }
 }
@@ -255,7 +334,7 @@ test "whatever is played, the page agrees with a plain model" {
   var model = Model { puzzle: deal(level, 1) }, headings = Set<Text>()
   var had_marks_back = false
   tab = open_game("/?strip={model.puzzle.code()}")
-  endings = ["You saw it coming", "That's the one", "Stopped", "It opens to"]
+  endings = ["You saw it coming", "That's the one", "Stopped", "It opens to", "Right", "Not quite"]
   for played in 0..600 {
     has_seen_all = had_marks_back and endings.all(it => headings.any(seen => seen.starts_with(it)))
     if played >= 250 and has_seen_all { break }

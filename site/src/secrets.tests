@@ -1,7 +1,8 @@
-// Nothing gives the answer away before "Unfold it". These tests read the notebook's markup, and
-// compare parts that have to be alike, so they needn't know what a hint would look like.
-import test_tabs { BrowserTab, css }
-import ./player { open_game, whelp }
+// Nothing gives the answer away before "Unfold it" or "Open it". These tests read the notebook's
+// markup, and compare parts that have to be alike, so they needn't know what a hint would look
+// like.
+import test_tabs { BrowserTab, css, wait }
+import ./player { open_game, whelp, work_out }
 import ./puzzle { Level, Puzzle, deal }
 import ./words
 
@@ -105,4 +106,38 @@ test "the right card and the notched segments look like the others" {
   })
 
   expect Set.of(segments).size == 1 and segments[0].any(line => line.contains(" r=11"))
+}
+
+// Two puzzles that have the same snip and open alike, until they come to this fold.
+fn twins_until(level: Level, fold: Size) -> List<Puzzle> {
+  one = deal(level, 1)
+  for seed in 0..50_000 {
+    other = deal(level, seed)
+    (a, b) = (one.strip.folds, other.strip.folds)
+    if other.snip == one.snip and a[fold] != b[fold] and a[fold + 1..] == b[fold + 1..] {
+      return [one, other]
+    }
+  }
+
+  panic("no puzzle is its twin")
+}
+
+test "a working's notebook is the same whichever way the fold went, until that has opened" {
+  set_time_limit(5m)
+  fold = each(2, 1, 0)
+  tabs = twins_until(:whelp, fold).map(puzzle => open_game("/?strip={puzzle.code()}"))
+  for tab in tabs {
+    tab.click("Work it out")
+    for _ in fold..2 { work_out(tab, "left", []) }
+  }
+
+  for target in ["Turn left", "Open it"] {
+    expect markup(tabs[0], "#notebook") == markup(tabs[1], "#notebook")
+    for tab in tabs { tab.click(target) }
+  }
+
+  wait(1s)
+  expect markup(tabs[0], "#notebook") == markup(tabs[1], "#notebook")
+  wait(1s)
+  expect tabs[0].texts(css(".verdict")) != tabs[1].texts(css(".verdict"))
 }
