@@ -31,6 +31,7 @@ claim never uses progress.Progress.record except [game.unfold]
 
 // No working begins but by the move that gives up the first try.
 claim never uses round.Round.work_it_out except [game.work_it_out]
+claim before round.Round.work_it_out(_) { game.give_up_first_try returned _ }
 
 // Apart from a link's strip, every deal goes through the one that passes over tried strips.
 claim never uses puzzle.deal except [progress.Progress.deal_untried, puzzle.from_code]

@@ -7,9 +7,14 @@ import ./sketch { Sketch }
 import ./stages { Contradiction }
 import ./words
 
-// A working's arms, each with its number and its notches. `notches` has the arm of each one. The arms
-// beyond those that are `already_out` are the ones that the answer adds.
-pub view Arms(folds: List<Turn>, notches: List<Size>, already_out: Size, miss: Contradiction? = none) {
+// A working's arms, each with its number and its notches. `notches` has the arm of each one. The
+// arms beyond those that are `already_out` are the ones that the answer adds.
+pub view Arms(
+  folds: List<Turn>,
+  notches: List<Size>,
+  already_out: Size,
+  miss: Contradiction? = none,
+) {
   live sketch = Sketch.enlarged(folds)
   live arms = @sketch.track.segment_count()
 
@@ -28,8 +33,12 @@ pub view Arms(folds: List<Turn>, notches: List<Size>, already_out: Size, miss: C
     for arm in 0..@arms {
       count = notches.count(it => it == arm)
       place = @sketch.beside(arm, if count > 0 { 20.0 } else { 12.0 })
-      <text class="arm" class.notched={count > 0} x={place.x} y={place.y} dy="0.35em">{arm + 1}</text>
-      if count > 0 { <Count arm={arm} count={count} at={@sketch.track.middle(arm)}/> }
+      <text class="arm" class.notched={count > 0} x={place.x} y={place.y} dy="0.35em">
+        {arm + 1}
+      </text>
+      if count > 0 {
+        <Count arm={arm} count={count} at={@sketch.track.middle(arm)}/>
+      }
     }
   </svg>
 }

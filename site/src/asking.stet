@@ -44,7 +44,9 @@ pub view Asking(question: Question) {
   }
   <footer>
     <button on.click={game.back_to_predicting()}>"Back to predicting"</button>
-    <button class="primary" disabled={question.turn is none} on.click={game.open_fold()}>"Open it"</button>
+    <button class="primary" disabled={question.turn is none} on.click={game.open_fold()}>
+      "Open it"
+    </button>
   </footer>
 }
 

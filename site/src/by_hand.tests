@@ -38,7 +38,9 @@ pub fn ByHand.is_right(self) -> Bool {
   @turn == @true_turn() and @moved == List.filled_by(@arms.size, arm => @swinging(arm))
 }
 
-fn ByHand.right(self) -> Int { @right_before + (if @is_right() { 1 } else { 0 }) }
+fn ByHand.right(self) -> Int {
+  @right_before + (if @is_right() { 1 } else { 0 })
+}
 
 pub fn ByHand.next(self) -> ByHand {
   stayed = List.filled_by(@arms.size, arm => @half(arm, @true_turn().opposite()))
@@ -89,7 +91,9 @@ pub fn ByHand.expect_on(self, tab: BrowserTab, fold_count: Int) {
     if @notches(arm) == 0 { continue }
     shares.push("{@notches(arm) - @moved[arm]} in arm {arm + 1}")
     shares.push("{@moved[arm]} in arm {2 * @arms.size - arm}")
-    for layer, is_clipped in layers { if is_clipped { clipped.push("{layer + 1}") } }
+    for layer, is_clipped in layers {
+      if is_clipped { clipped.push("{layer + 1}") }
+    }
   }
 
   expect tallies(tab) == shares and tab.texts(css(".clipped")) == clipped

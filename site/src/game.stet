@@ -148,8 +148,10 @@ pub fn toggle_mark(segment: Size) {
 }
 
 pub fn work_it_out() {
-  @round.work_it_out()
+  claim never uses record_result
+
   give_up_first_try()
+  @round.work_it_out()
   @way_back.end_if_begun(@round)
   look_at_question()
 }

@@ -9,7 +9,12 @@ pub fn what_was_missed(real: Strip, answer: Strip, found: Contradiction) -> Text
   :notches(arm) = found.fault else return reasons.what_went_wrong(real, answer, found)
   seen = reasons.notches(real.stage(found.opened).notch_counts[arm])
   put = reasons.notches(answer.stage(found.opened).notch_counts[arm])
-  shape = if found.opened == real.folds.size { "Your shape is right" } else { "The shape holds so far" }
+  shape = if found.opened == real.folds.size {
+    "Your shape is right"
+  } else {
+    "The shape holds so far"
+  }
+
   "{shape}, but the circled arm, arm {arm + 1}, has {seen}. You put {put} there."
 }
 
@@ -31,7 +36,9 @@ pub fn where_notches_are(real: Strip, opened: Size) -> Text {
   var arms = List<Text>()
   for arm, count in real.stage(opened).notch_counts {
     if count == 0 { continue }
-    arms.push("arm {arm + 1} has {if arms.is_empty() { reasons.notches(count) } else { "{count}" }}")
+    arms.push(
+      "arm {arm + 1} has {if arms.is_empty() { reasons.notches(count) } else { "{count}" }}"
+    )
   }
 
   "Now {words.listed(arms)}."

@@ -18,9 +18,9 @@ pub fn suspects(guess: Strip, found: Contradiction) -> List<Size> {
 
 // A segment that's `missed` has a notch and no mark.
 pub table Grade | title: Str {
-  right  | "Right"
-  wrong  | "Wrong"
-  missed | "Missed"
+  right         | "Right"
+  wrong         | "Wrong"
+  missed        | "Missed"
 }
 
 pub fn graded(real: Strip, guess: Strip, grade: Grade) -> List<Size> {

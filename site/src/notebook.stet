@@ -10,8 +10,8 @@ import ./worksheet { Worksheet }
 
 // The player's side of the desk, where a prediction is made.
 pub view Notebook() {
-  // Until it's judging, it sees the round only through the worksheet, the question and two Bools, and can't deal the strip
-  // again from its link. The moves that it may make return nothing.
+  // Until it's judging, it sees the round only through the worksheet, the question and two Bools,
+  // and can't deal the strip again from its link. The moves that it may make return nothing.
   claim never uses game.round except [
     game.worksheet,
     game.question,
@@ -43,7 +43,12 @@ pub view Notebook() {
     Judging,
   ]
 
-  <section id="notebook" class="notebook" aria-label={if game.is_working { "Your working" } else { "Your prediction" }} tabindex="-1">
+  <section
+    id="notebook"
+    class="notebook"
+    aria-label={if game.is_working { "Your working" } else { "Your prediction" }}
+    tabindex="-1"
+  >
     if game.worksheet is some(sheet) {
       <Predicting sheet={sheet}/>
     } else if game.question is some(question) {

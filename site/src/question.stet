@@ -1,8 +1,9 @@
 // All that the notebook may know while it asks about a fold: the arms that are out, and the answer
 // so far. It doesn't say how any closed fold went.
 import ./folding { FoldCount, Turn, segment_count }
-import ./layers { Place, clipped_places }
+import ./layers { Place, clipped_places, layers_follow_the_strip }
 import ./round { Round }
+import ./stages { arm_of }
 
 pub data Question {
   fold: FoldCount,
@@ -15,12 +16,29 @@ pub data Question {
 pub fn question_for(round: Round) -> Question? {
   claim (result is not none) == (round.phase is :working(working) and working.status == :asking)
 
+  // It starts from the real strip's stage, with each clipped layer in the arm that has its notch.
+  claim if result is some(question) {
+    (real, opened) = (round.puzzle.strip, question.open_folds.size)
+    question.open_folds == real.folds[question.fold + 1..]
+      and question.clipped.size == round.puzzle.snip.layers
+      and question.notches.size == round.puzzle.snip.layers
+      and every i, place in question.clipped { place.arm == arm_of(real.notches[i], opened) }
+  }
+
   :working(working) = round.phase else return none
   if working.status != :asking { return none }
+  puzzle = round.puzzle
+  clipped = clipped_places(puzzle.snip, puzzle.fold_count(), working.open_folds())
+  prove every i, place in clipped {
+    place.arm == arm_of(puzzle.strip.notches[i], working.opened)
+  } by {
+    layers_follow_the_strip(puzzle.strip.folds, puzzle.snip.skipped + i, working.opened)
+  }
+
   Question {
     fold: working.fold(),
     open_folds: working.open_folds(),
-    clipped: clipped_places(round.puzzle.snip, round.puzzle.fold_count(), working.open_folds()),
+    clipped,
     turn: working.turn,
     notches: working.notches,
   }

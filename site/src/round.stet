@@ -67,6 +67,9 @@ pub type Round {
   claim every method except [advance] {
     if old @is_opening() { identical(self, old self) }
   }
+  claim every method except [open_fold] {
+    if old @phase is :working(was) and @phase is :working(now) { now.answered() == was.answered() }
+  }
   // Every move goes by `may_follow`, and only asking for the answer shows it.
   claim every method { may_follow(old self, self) }
   claim every method except [show_answer] { (@phase == :revealed) == (old @phase == :revealed) }

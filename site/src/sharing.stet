@@ -17,7 +17,9 @@ pub view Sharing(question: Question, arm: Size) {
         "{words.numbered("layer", clipped)} of {layers} clipped"
       </p>
       <div class="layers" class.many={layers > 16} aria-hidden="true">
-        for layer in 0..layers { <span class.clipped={clipped.has(Size(layer))}>{layer + 1}</span> }
+        for layer in 0..layers {
+          <span class.clipped={clipped.has(Size(layer))}>{layer + 1}</span>
+        }
       </div>
     </div>
     <div class="share">
@@ -40,7 +42,13 @@ view Tally(arm: Size, count: Size) {
 view Move(from: Size, to: Size, count: Size) {
   label = "Move a notch to arm {to + 1}"
 
-  <button class="icon" aria-label={label} title={label} aria-disabled={count == 0} on.click={game.move_notch(from)}>
+  <button
+    class="icon"
+    aria-label={label}
+    title={label}
+    aria-disabled={count == 0}
+    on.click={game.move_notch(from)}
+  >
     <Icon name={if to < from { icons.arrow_left } else { icons.arrow_right }}/>
   </button>
 }

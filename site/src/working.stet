@@ -117,6 +117,9 @@ pub fn Working.choose_turn(edit self, turn: Turn) {
 // Moves one of an arm's notches to its partner, if it has any.
 pub fn Working.move_notch(edit self, from: Size) {
   claim @turn == old @turn and @status == old @status
+  claim if @status == :asking and (old @notches).has(from) {
+    @notches.count(it => it == from) == (old @notches).count(it => it == from) - 1
+  }
 
   if @status != :asking { return }
   at = @notches.find(from) else return
@@ -131,6 +134,13 @@ pub fn Working.open(edit self) {
 }
 
 pub fn Working.check(edit self) {
+  claim if old @status == :opening {
+    @status == :checked
+      and @right_count() == old @right_count() + (if @miss() is none { 1 } else { 0 })
+  } else {
+    identical(self, old self)
+  }
+
   if @status == :opening { @status = :checked }
 }
 
