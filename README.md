@@ -8,6 +8,8 @@ every crease is opened to a right angle?
 3. **Unfold.** The strip opens a fold at a time beside your prediction. It stops at the first stage
    that contradicts you, circles the place, and lets you try again or see the answer.
 
+If you're stuck, **Work it out** asks about one fold at a time, opens it and explains it.
+
 There are five levels, from two folds to five. A right first try earns a star and adds to your
 streak, both of which are kept in the browser. Share copies a link to the same strip. "Fold your
 own" shows what any order of up to ten folds opens to.
@@ -93,26 +95,34 @@ Node 22.15 or later to run or test.
 | No choice is another one turned around. | Every puzzle has exactly one right choice, and no two choices have the same turns, read from either end. The pool that they're dealt from drops a mistake's shape for no other reason. | That this is the same as being able to rotate one picture onto the other, for every pair of shapes of up to five folds. |
 | Unfolding stops at the first contradiction. | At every stage, the turns are the first ones of the opened shape, and each arm has the notches that folding the opened strip back up would put there. The stage that's found differs from the prediction, and no earlier one does. The corner or arm that's blamed is out, and really differs. Unfolding begins from the closed packet, and nothing but time moves it on. The verdict comes only at that stage, and no later fold begins to open unless the answer is being shown. | That the paper is drawn as it is in that step, that the rings go round the place that's blamed, and what the verdict says of it. |
 | The verdict is fair. | A prediction passes just when it has the right shape and its marks are on the notches. No segment is marked twice, a new mark removes no other but the oldest when all are down, and a prediction can't change while it's being judged. | That the page shows the player's shape and marks, and what the keys do. |
-| Nothing is given away early. | No fold begins to open until a shape is chosen and all the marks are down. The strip opens past its stop only when the answer is asked for, after a wrong prediction has been judged, and there's no trying again after that. Nothing on the page can ask but the "Show the answer" button's own view. The notebook's views that take a prediction can't read the round or deal it again. They get a worksheet, which is the same for the same cards, number of notches and prediction, whatever the answer is. | That the score, the colors and the confetti wait for the verdict, and that the notebook's judging view waits for "Unfold it". That no hint reaches the notebook another way, as through a var that other code sets. Views outside the notebook can read the answer, since the mat has to draw the real strip, and nothing stops one from printing it. |
-| Only a right first try scores. | Recording one adds a star at its own level, up to three, and one to the streak. Recording a first miss ends the streak, and gains nothing. A second try changes nothing, and nor does any strip that was recorded before, however long ago. A deal that's given the score passes over all of those. Stars and the best streak never go down. Only two small functions can save: one to record a result, and one to remember the level. | That those two do just that, that the page deals from the saved score, that each strip has its own name, that the score outlasts a visit and is shared by tabs, and when the next level is offered. |
-| A strip that's left can be had back. | Only a waiting strip is offered: the one that was left last, unless that would put one with no shape chosen in place of one that has. It comes back just as it was left, so a second try is still a second try. Going back ends the offer. Neither dealing nor going back can record a result. | That the page sets a strip aside at each deal, ends the offer when a shape is chosen and remembers the level, and that the button covers nothing. |
+| Nothing is given away early. | Outside a working, no fold begins to open until a shape is chosen and all the marks are down. An unfolding goes past its stop only when the answer is asked for, after a wrong prediction has been judged, and there's no trying again after that. Nothing on the page can ask but the "Show the answer" button's own view. The notebook's views that take a prediction can't read the round or deal it again. They get a worksheet, which is the same for the same cards, number of notches and prediction, whatever the answer is. | That the score, the colors and the confetti wait for the verdict, and that the notebook's judging view waits for "Unfold it". That no hint reaches the notebook another way, as through a var that other code sets. Views outside the notebook can read the answer, since the mat has to draw the real strip, and nothing stops one from printing it. |
+| Only a right first try scores. | Recording one adds a star at its own level, up to three, and one to the streak. Recording a first miss ends the streak, and gains nothing. A second try changes nothing, and nor does any strip that was recorded before, however long ago. A deal that's given the score passes over all of those. Stars and the best streak never go down. Only three small functions can save: one to record a result, one to give up a first try, and one to remember the level. | That those three do just that, that the page deals from the saved score, that each strip has its own name, that the score outlasts a visit and is shared by tabs, and when the next level is offered. |
+| A strip that's left can be had back. | Only a waiting strip or an unfinished working is offered: the one that was left last, unless that would put a waiting strip with no shape chosen in place of one that has a shape or a working. It comes back just as it was left, so a second try is still a second try. Going back ends the offer. Neither dealing nor going back can record a result. | That the page sets a strip aside at each deal, ends the offer at a mark or at "Work it out" and remembers the level, and that the button covers nothing. |
+| Working never scores. | Nothing changes stars, streak or best but recording the unfolding of a first try. A round whose working has begun is never a first try again. Giving up a first try marks that strip as tried, and changes nothing else. The page begins no working until it has called the function that saves this. | That the function saves it for the right strip, that it holds across reloads and tabs, and when the warning shows. |
+| A working gives nothing away early. | No fold begins to open until it has been opened with a turn chosen, whatever the slider or Replay asks for. The answer can't change after that, and isn't checked until the fold is fully open. The views that ask can't read the round. They get a question, which is the same for the same snip, number of folds, open folds and answer, however the closed folds went. | That the notebook keeps the secret while the fold is swinging open, when it can read the round. The mat's step buttons go on showing which way each fold went, as they do while predicting. |
+| A working is true to the strip. | It begins afresh from the closed packet, and leaves the prediction as it was. Each question starts with no turn, the real open folds, and each clipped layer in its real arm. An answer has one notch for each clipped layer, in that arm or the one that swings out of it. It's right just when the turn and every count are, and a miss blames the new corner, or else the first arm that differs. Each right answer adds one to the total. Swinging out the layers on the fold's side, in reverse order, takes every layer to its place in the real strip. | Which segment lies in which layer, as above. Grouping the clipped layers by arm, and all the words of the explanation. |
+| The marks are named fairly. | The marks that are picked out for a blamed arm are just those that fold into it, and there are none at the last stage or before the verdict. A right mark is on a notch, a wrong one isn't, and a missed notch has no mark. | That these are given the player's own prediction, and that the grades wait for "Show the answer". |
 
 The proofs stop at the rules' files, apart from the claims in app.stet, game.stet and notebook.stet
-about which code may read or show the answer, deal or save. Dealing a puzzle, marking a segment,
-judging a prediction and running the clock are proved not to panic, if the stack has room for ten
-folds. The other claims are about calls that return, and elsewhere a few conditions on arguments are
-checked at run time.
+about which code may read or show the answer, deal, save or begin a working. Dealing a puzzle,
+marking a segment, judging a prediction and running the clock are proved not to panic, if the stack
+has room for ten folds. The other claims are about calls that return, and elsewhere a few conditions
+on arguments are checked at run time.
 
 All that the page draws and says is only tested, and so are its focus and its address:
 
 - The tests read back the shapes, notches, arrows, counts and sentences, and compare them with
   answers that were worked out by hand.
-- On each level, 250 random moves are played, and after each the page is compared with a plain model
-  of a game. That model takes its puzzles and its stopping stage from the proved rules.
+- On each level, at least 250 random moves are played, and after each the page is compared with a
+  plain model of a game. That model takes its puzzles and its stopping stage from the proved rules,
+  and follows a working by splitting piles of paper.
 - On each level, two puzzles with the same cards and different answers have to give the notebook the
-  same text and the same values for about 50 attributes, at three stages of a prediction.
+  same text and the same values for about 50 attributes, at three stages of a prediction. So do two
+  Whelp strips that differ in the fold that a working asks about, until it has opened.
+- A fold is worked out by keys alone, and a whole Dragon on a 390 by 800 screen. Labels, focus and
+  status regions are read back, but no real screen reader has been tried.
 - In Chromium, buttons are pressed at random to look for a panic or a hang: 80 presses from each
-  level, and 40 each from a wrong verdict, a right one and the folding table.
+  level, and 40 each from a wrong verdict, a right one, a working and the folding table.
 
 The random moves and presses are the same on every run.
 
@@ -130,6 +140,9 @@ The random moves and presses are the same on every run.
 - A strip is known by the name in its link, and has one first try in each browser. The names of all
   that have been tried are saved with the score.
 - Layers are drawn apart so that they can be counted.
+- A reload drops a working, though not its cost. A fold that's opening can't be interrupted, except
+  by leaving the strip.
+- Marks on a wrong shape are graded by their segments' numbers.
 
 ## The code
 
@@ -137,15 +150,16 @@ It's all in site/src.
 
 | Files | What they have |
 |-|-|
-| folding, choices, stages, puzzle, steps, round, progress, way_back, worksheet | The rules, with their claims |
+| folding, choices, stages, puzzle, steps, round, progress, way_back, worksheet, marks, layers, working, question | The rules, with their claims |
 | geometry, pose, track, wall, scene, sketch | How the paper bends, and where it lands on the screen |
-| words, reasons | The sentences |
+| words, reasons, lessons | The sentences |
 | game, dragon, commands | The page's state and keys |
 | app, and the rest | The views |
 
 The page uses Stet's look, icons, tabs, dialog, toasts, shortcuts, list_keys and zoomable. It leaves
-out tooltips, since all but one button shows its own words. The puzzle's mat isn't zoomable, since
-its camera follows the paper, and on a phone a drag there should scroll to the notebook. The
-offer to go back and the notice of a damaged link aren't toasts, since they stay for a long time and
-a toast would cover the notebook's corner. The offer doesn't use undo, since it holds just one
-strip, which isn't always the latest.
+out tooltips, since only Replay and the arrows that move a notch have no words, and those have
+titles. A working's rows aren't a data table, since each is a picture with two buttons. The puzzle's
+mat isn't zoomable, since its camera follows the paper, and on a phone a drag there should scroll to
+the notebook. The offer to go back and the notice of a damaged link aren't toasts, since they stay
+for a long time and a toast would cover the notebook's corner. The offer doesn't use undo, since it
+holds just one strip, which isn't always the latest.
