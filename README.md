@@ -24,9 +24,10 @@ Node 22.15 or later to run or test.
 
 ## A question for the owner
 
-- Should a strip that has only a shape chosen displace the offer of one with marks or a working? It
-  does, since the rule for which strip is offered hasn't changed. So N, B and then N again still
-  loses the work.
+- What should the third wrong card be when both mistakes only make a shape that's on another card?
+  That's about 12% of links at the hard levels. On `drake-12`, B has fold 3 reversed, and swapping
+  folds 3 and 4 then changes nothing. No choice may be another one turned around, so those links keep
+  the third card that they had, with its one mistake.
 
 ## What the owner has decided
 
@@ -37,6 +38,18 @@ Node 22.15 or later to run or test.
 - The paper may pass through itself in mid-swing, but never at rest.
 - "Turned around" means rotated, from either end, so a mirror image is a fair wrong choice. Two
   choices at Hatchling are fine, and marks are judged by each arm's count.
+- The mat's step buttons may show which way each fold went during a working.
+
+## The wrong cards
+
+- Each wrong card is what the strip would open to after one mistake, except the third of them, by
+  letter, at Drake, Wyvern and Dragon. That makes the first wrong card's mistake, and then the
+  second's, on the folds that the first one left. It looks like any other, and is judged like one.
+- If that shape is on another card already, even turned around, the third card has one mistake of
+  its own instead.
+- "Shape D is what you'd get if…" says just how the shape is made, with both mistakes in their
+  order. A reversed fold is named by the way that it goes once reversed.
+- Every link keeps its folds, its snip, its right letter and its first two wrong cards.
 
 ## Working it out
 
@@ -72,11 +85,11 @@ Node 22.15 or later to run or test.
   after "Try again", the page offers "Back to the last strip". That brings back the strip, its
   level, the chosen shape and the marks in their order. The strip that it replaces isn't counted as
   tried.
-- An unfinished working is offered like a strip with a shape chosen. It comes back at the same
-  opening, with the answers so far.
+- An unfinished working is offered like a strip with a mark. It comes back at the same opening, with
+  the answers so far.
 - The offer ends when it's used, or when a segment is marked or "Work it out" is pressed on a newer
   strip. Until then it's for the strip that was left last, except that one with no shape chosen never
-  displaces one that has.
+  displaces one that has, and one with only a shape never displaces one with a mark or a working.
 - Leaving a strip and coming back never changes the score, or gives a strip another first try.
 - If the address has a `strip` that names none, a random strip is dealt, `strip` is taken out of the
   address, and a notice says so, on either tab, until it's dismissed or another strip is dealt.
