@@ -1,8 +1,12 @@
 import ./folding { Turn }
 
 // Reads turns that are written like "LLR".
-pub fn turns(letters: Str) -> List<Turn> {
-  letters.bytes.map(letter => if letter == 'L' { Turn.left } else { Turn.right })
+pub fn turns(written: Str) -> List<Turn> {
+  written.bytes.map(letter => if letter == 'L' { Turn.left } else { Turn.right })
+}
+
+pub fn letters(folds: [Turn]) -> Text {
+  folds.map(turn => if turn == :left { "L" } else { "R" }).join("")
 }
 
 // Every order of `fewest` to `most` folds.
