@@ -40,6 +40,12 @@ data Score { stars: Int = 0, streak: Int = 0, best: Int = 0 }
 // A strip that was left while it was waiting for a prediction, or being worked out.
 data Left { puzzle: Puzzle, status: Status, choice: Size?, marks: List<Size>, tries: Int }
 
+// Marks and a working outrank a shape, which outranks nothing at all.
+fn worth(status: Status, choice: Size?, marks: [Size]) -> Int {
+  if status is :working(_) or marks.size > 0 { return 2 }
+  if choice is none { 0 } else { 1 }
+}
+
 data Model {
   puzzle: Puzzle,
   status: Status = :predicting,
@@ -126,9 +132,8 @@ fn Model.deal_another(edit self, tab: BrowserTab, edit rng: random.Rng) {
     else => tab.click(@puzzle.level.title)
   }
 
-  is_outranked = @choice is none
-    and @offer is some(earlier)
-    and (earlier.choice is not none or earlier.status is :working(_))
+  is_outranked = @offer is some(earlier)
+    and worth(earlier.status, earlier.choice, earlier.marks) > worth(@status, @choice, @marks)
   is_mid_working = @status is :working(hand) and not hand.is_finished()
   offer = if is_mid_working or (@status == :predicting and not is_outranked) {
     some(Left { puzzle: @puzzle, status: @status, choice: @choice, marks: @marks, tries: @tries })

@@ -23,6 +23,18 @@ test "the strip that was left last is offered, unless only the one before has a 
   expect way_back.go_back() is none
 }
 
+test "a shape displaces the offer of a shape, but not of a mark or a working" {
+  var marked_round = waiting(1, true), worked_round = waiting(1, false)
+  marked_round.toggle_mark(0)
+  worked_round.work_it_out()
+  var unmarked_round = copy marked_round
+  unmarked_round.toggle_mark(0)
+  (held, offered) = each((marked_round, 1), (worked_round, 1), (unmarked_round, 2))
+  var way_back = WayBack()
+  for left in [held, waiting(2, true)] { way_back.leave(left) }
+  expect way_back.go_back()?.puzzle == deal(:whelp, offered)
+}
+
 test "a strip that has been unfolded is offered only after Try again, as a second try" {
   var round = waiting(2, true), way_back = WayBack()
   for segment in [5, 1, 2] { round.toggle_mark(segment) }
@@ -45,7 +57,7 @@ test "the offer ends just when a newer strip has a mark" (has_shape: Bool, has_m
   expect way_back.is_offered() == not has_mark
 }
 
-test "a working is offered like a chosen shape, until its last fold has opened" {
+test "a working is offered until its last fold has opened" {
   var round = waiting(1, false)
   round.work_it_out()
   for fold in [3, 2, 1] {
@@ -81,6 +93,24 @@ test "a strip that's left by a slip comes back as it was, and still scores" with
   tab.click("Segment 27")
   unfold(tab)
   expect verdict(tab)[0] == "You saw it coming" and tab.texts(css("dd")) == ["1", "1"]
+}
+
+test "N, B and N again loses no marks" with test_tabs {
+  tab = open_game(dragon)
+  predict(tab, "B", [3, 6, 22])
+  for key in ["n", "b", "n"] { tab.press(key) }
+  tab.click(offer)
+  expect shared_code(tab) == "dragon-1" and tab.is_checked("Shape B") and marked(tab) == [3, 6, 22]
+}
+
+test "of two strips with only a shape chosen, the later comes back" with test_tabs {
+  tab = open_game(dragon)
+  predict(tab, "B", [])
+  for key in ["n", "c"] { tab.press(key) }
+  later = shared_code(tab)
+  tab.press("n")
+  tab.click(offer)
+  expect later != "dragon-1" and shared_code(tab) == later and tab.is_checked("Shape C")
 }
 
 test "going back passes over strips with no shape chosen, and brings back the level"
@@ -188,7 +218,7 @@ test "a working that's left comes back at the same opening, with its answers" wi
   work_out(tab, "left", [2, 2, 2, 2])
   work_out(tab, "left", [3, 3, 3, 3])
   answer(tab, "right", [6, 6, 6])
-  for key in ["n", "n", "b"] { tab.press(key) }
+  for key in each(["n", "n", "b"], ["n", "b", "n"]) { tab.press(key) }
   tab.click(offer)
   expect shared_code(tab) == "dragon-1" and tab.value("Move the paper") == "8000"
   expect tab.texts(css("#question")) == ["Open fold 3: 4 arms become 8"]
