@@ -4,8 +4,20 @@ import ./folding { Turn, creases, creases_tell_the_folds, most_folds, walked_bac
 
 pub type Mistake = reversed(fold: Size) | swapped(fold: Size) | backward | mirrored
 
-// A shape, given by the folds that make it. The right answer is the one with no mistake.
-pub data Choice { folds: List<Turn>, mistake: Mistake? }
+// A shape, given by the folds that make it, and the mistakes that lead to those, in their order.
+// The right answer is the one with no mistakes.
+pub data Choice { folds: List<Turn>, mistakes: List<Mistake> }
+
+// Whether a choice is just what its mistakes make of the real folds. A second mistake is made on
+// the folds that the first one left.
+pub spec fn comes_from(choice: Choice, real: [Turn]) -> Bool {
+  choice.mistakes.all(mistake => mistake.fits(real.size)) and match choice.mistakes {
+    [] => choice.folds == real
+    [only] => choice.folds == misremembered(real, only)
+    [first, second] => choice.folds == misremembered(misremembered(real, first), second)
+    else => false
+  }
+}
 
 // Whether the folds that a mistake names are on the strip.
 pub fn Mistake.fits(self, fold_count: Size) -> Bool {
@@ -79,10 +91,7 @@ pub proof fn only_the_first_fold_turns_a_shape_around(a: [Turn], b: [Turn]) {
 pub fn wrong_choices(folds: [Turn], mistakes: [Mistake]) -> List<Choice> {
   require folds.size <= most_folds
   claim every choice in result {
-    choice.folds.size == folds.size
-      and choice.mistake is some(mistake)
-      and mistake.fits(folds.size)
-      and choice.folds == misremembered(folds, mistake)
+    choice.folds.size == folds.size and choice.mistakes.size == 1 and comes_from(choice, folds)
   }
 
   claim every choice in result { not is_same_shape(creases(choice.folds), creases(folds)) }
@@ -113,7 +122,7 @@ pub fn wrong_choices(folds: [Turn], mistakes: [Mistake]) -> List<Choice> {
     shape = creases(wrong)
     if is_same_shape(shape, creases(folds)) { continue }
     if kept.any(other => is_same_shape(shape, creases(other.folds))) { continue }
-    kept.push(Choice { folds: wrong, mistake })
+    kept.push(Choice { folds: wrong, mistakes: [mistake] })
   }
 
   kept

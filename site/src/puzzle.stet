@@ -1,7 +1,7 @@
 // Dealing a puzzle. A level and a seed always give the same one, so a link can name it.
 import random { Rng }
 import ./choices {
-  Choice, is_same_shape, misremembered, plausible_mistakes, there_are_enough_wrong_choices,
+  Choice, comes_from, is_same_shape, plausible_mistakes, there_are_enough_wrong_choices,
   wrong_choices,
 }
 import ./folding { FoldCount, Snip, Turn, creases, most_folds, notches, segment_count }
@@ -37,21 +37,17 @@ pub type Puzzle {
   claim @strip.folds.size == @level.folds
   claim @choices.size == if @level.folds == 2 { 2 } else { 4 }
   // One choice is the right answer, and no other is that answer turned around.
-  claim @choices.count(choice => choice.mistake is none) == 1
+  claim @choices.count(choice => choice.mistakes.is_empty()) == 1
   claim every choice in @choices {
     choice.folds.size == @strip.folds.size
-      and if choice.mistake is none {
+      and if choice.mistakes.is_empty() {
         choice.folds == @strip.folds
       } else {
         not is_same_shape(creases(choice.folds), creases(@strip.folds))
       }
   }
-  // Each wrong choice is just what its mistake makes, as the verdict will say.
-  claim every choice in @choices {
-    if choice.mistake is some(mistake) {
-      mistake.fits(@strip.folds.size) and choice.folds == misremembered(@strip.folds, mistake)
-    }
-  }
+  // Each wrong choice is just what its mistakes make, as the verdict will say.
+  claim every choice in @choices { comes_from(choice, @strip.folds) }
   // No two choices are one shape turned around.
   claim every a, one in @choices {
     every b, other in @choices {
@@ -85,7 +81,7 @@ fn deal_choices(folds: [Turn], edit rng: Rng) -> List<Choice> {
   proof there_are_enough_wrong_choices(folds, mistakes)
   var choices = wrong_choices(folds, mistakes)
   choices.truncate(most_choices - 1)
-  choices.insert(rng.below(choices.size + 1), Choice { folds, mistake: none })
+  choices.insert(rng.below(choices.size + 1), Choice { folds, mistakes: [] })
   choices
 }
 
@@ -96,7 +92,7 @@ pub fn Puzzle.answer(self) -> Size {
   claim result < @choices.size
   claim every place, choice in @choices { (choice.folds == @strip.folds) == (place == result) }
 
-  @choices.find_where(choice => choice.mistake is none) else panic("one choice is right")
+  @choices.find_where(choice => choice.mistakes.is_empty()) else panic("one choice is right")
 }
 
 // The puzzle's name in a link, such as "drake-4071".

@@ -20,7 +20,7 @@ test "folds, snips and the answer's place all vary" {
   expect Set.of(puzzles.map(puzzle => puzzle.strip.folds)).size == 8
   expect Set.of(puzzles.map(puzzle => puzzle.snip)).size == 4
   for place in 0..4 {
-    expect puzzles.count(puzzle => puzzle.choices[place].mistake is none) >= 30
+    expect puzzles.count(puzzle => puzzle.choices[place].mistakes.is_empty()) >= 30
   }
 }
 

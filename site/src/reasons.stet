@@ -1,5 +1,5 @@
 // The sentences that say why the unfolding stopped.
-import ./choices { Mistake }
+import ./choices { Mistake, misremembered }
 import ./folding { Turn }
 import ./marks { Grade, graded }
 import ./stages { Contradiction, Strip }
@@ -66,7 +66,17 @@ fn your_marks(marks: [Size], verb_for_one: Str, verb_for_more: Str) -> Text {
 }
 
 // This finishes a sentence such as "Shape B is what you'd get if".
-pub fn supposition(folds: [Turn], mistake: Mistake) -> Text {
+pub fn supposition(real: [Turn], mistakes: [Mistake]) -> Text {
+  var folds: List<Turn> = real, clauses = List<Text>()
+  for mistake in mistakes {
+    clauses.push(clause(folds, mistake))
+    folds = misremembered(folds, mistake)
+  }
+
+  clauses.join(", and then ")
+}
+
+fn clause(folds: [Turn], mistake: Mistake) -> Text {
   match mistake {
     :reversed(fold) => "fold {fold + 1} had gone {folds[fold].opposite().name}"
     :swapped(fold) => "folds {fold + 1} and {fold + 2} had changed places"

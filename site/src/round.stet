@@ -113,7 +113,7 @@ spec fn may_follow(before: Round, after: Round) -> Bool {
 pub spec fn is_right(puzzle: Puzzle, choice: Size?, marks: [Size]) -> Bool {
   choice is some(chosen)
     and chosen < puzzle.choices.size
-    and puzzle.choices[chosen].mistake is none
+    and puzzle.choices[chosen].mistakes.is_empty()
     and every segment: Size { marks.has(segment) == puzzle.strip.notches.has(segment) }
 }
 

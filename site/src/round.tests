@@ -3,20 +3,20 @@ import ./puzzle { Level, deal }
 
 const forever = 1_000_000
 
-// A round of three folds, with the right marks and the shape that this mistake leads to.
-fn predicting(mistake: Mistake?) -> Round {
+// A round of three folds, with the right marks and the shape that these mistakes lead to.
+fn predicting(mistakes: [Mistake]) -> Round {
   for seed in 0..100 {
     var round = Round(deal(:whelp, seed))
-    round.choose(round.puzzle.choices.find_where(choice => choice.mistake == mistake) else continue)
+    round.choose(round.puzzle.choices.find_where(it => it.mistakes == mistakes) else continue)
     for segment in copy round.puzzle.strip.notches { round.toggle_mark(segment) }
     return round
   }
 
-  panic("no puzzle offers that mistake")
+  panic("no puzzle offers those mistakes")
 }
 
 test "a right prediction opens the whole strip" {
-  var round = predicting(none)
+  var round = predicting([])
   round.unfold()
   round.advance(2999)
   expect round.phase == :unfolding and not round.is_solved()
@@ -25,7 +25,7 @@ test "a right prediction opens the whole strip" {
 }
 
 test "a wrong one stops at its fold, until the rest is asked for" {
-  var round = predicting(:reversed(1))
+  var round = predicting([:reversed(1)])
   round.unfold()
   round.advance(forever)
   expect round.phase == :judged and not round.is_solved() and round.clock == 6000
@@ -37,7 +37,7 @@ test "a wrong one stops at its fold, until the rest is asked for" {
 }
 
 test "a second try closes the packet, and keeps the prediction to mend" {
-  var round = predicting(:mirrored)
+  var round = predicting([:mirrored])
   before = copy round
   round.unfold()
   round.advance(forever)
@@ -58,7 +58,7 @@ test "a mark is taken back by pressing it again, and an extra one moves the olde
 }
 
 test "a working opens one fold for each answer, and gives the prediction back as it was" {
-  var round = predicting(:mirrored)
+  var round = predicting([:mirrored])
   before = copy round
   round.work_it_out()
   round.open_fold()

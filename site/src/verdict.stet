@@ -67,10 +67,12 @@ view Revealed(guess: Strip) {
 view Diagnosis() {
   puzzle = game.round.puzzle
   choice = game.round.choice else return
-  mistake = puzzle.choices[choice].mistake else return
+  mistakes = puzzle.choices[choice].mistakes
+
+  if mistakes.is_empty() { return }
 
   <p>
-    "Shape {words.letter(choice)} is what you'd get if {reasons.supposition(puzzle.strip.folds, mistake)}."
+    "Shape {words.letter(choice)} is what you'd get if {reasons.supposition(puzzle.strip.folds, mistakes)}."
   </p>
 }
 
