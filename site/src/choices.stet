@@ -128,6 +128,31 @@ pub fn wrong_choices(folds: [Turn], mistakes: [Mistake]) -> List<Choice> {
   kept
 }
 
+// The choice that makes the first one's mistake and then the second's. There's none if that's
+// merely one of those two or the right answer, turned around or not.
+pub fn with_both_mistakes(folds: [Turn], first: Choice, second: Choice) -> Choice? {
+  require folds.size <= most_folds
+  proved require first.mistakes.size == 1 and comes_from(first, folds)
+  proved require second.mistakes.size == 1 and comes_from(second, folds)
+  claim (result is none) == both_make_nothing_new(folds, first, second)
+  claim if result is some(both) {
+    both.mistakes == first.mistakes + second.mistakes and comes_from(both, folds)
+  }
+
+  wrong = misremembered(first.folds, second.mistakes[0])
+  shape = creases(wrong)
+  if is_same_shape(shape, creases(folds)) { return none }
+  if [first, second].any(other => is_same_shape(shape, creases(other.folds))) { return none }
+  Choice { folds: wrong, mistakes: first.mistakes + second.mistakes }
+}
+
+pub spec fn both_make_nothing_new(real: [Turn], first: Choice, second: Choice) -> Bool {
+  shape = creases(misremembered(misremembered(real, first.mistakes[0]), second.mistakes[0]))
+  is_same_shape(shape, creases(real))
+    or is_same_shape(shape, creases(first.folds))
+    or is_same_shape(shape, creases(second.folds))
+}
+
 // In whatever order the plausible mistakes are tried, they leave enough shapes for a puzzle.
 pub proof fn there_are_enough_wrong_choices(folds: [Turn], mistakes: [Mistake]) {
   require 2 <= folds.size <= most_folds

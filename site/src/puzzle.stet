@@ -1,10 +1,10 @@
 // Dealing a puzzle. A level and a seed always give the same one, so a link can name it.
 import random { Rng }
 import ./choices {
-  Choice, comes_from, is_same_shape, plausible_mistakes, there_are_enough_wrong_choices,
-  wrong_choices,
+  Choice, both_make_nothing_new, comes_from, is_same_shape, plausible_mistakes,
+  there_are_enough_wrong_choices, with_both_mistakes, wrong_choices,
 }
-import ./folding { FoldCount, Snip, Turn, creases, most_folds, notches, segment_count }
+import ./folding { FoldCount, Snip, Turn, creases, notches, segment_count }
 import ./stages { Strip }
 
 // At a level that `cuts_inside`, the scissors miss the packet's outer layers.
@@ -15,6 +15,9 @@ pub table Level | title: Str  | folds: FoldCount | most_layers: Size | cuts_insi
   wyvern        | "Wyvern"    | 4                | 3                 | true
   dragon        | "Dragon"    | 5                | 4                 | true
 }
+
+// If every wrong card is one slip from the right one, that's the card that's most like the rest.
+fn Level.combines_mistakes(self) -> Bool { self is :drake | :wyvern | :dragon }
 
 const most_choices = 4
 
@@ -48,12 +51,28 @@ pub type Puzzle {
   }
   // Each wrong choice is just what its mistakes make, as the verdict will say.
   claim every choice in @choices { comes_from(choice, @strip.folds) }
+  claim has_its_levels_mistakes(@level, @strip.folds, @choices.filter(is_wrong))
   // No two choices are one shape turned around.
   claim every a, one in @choices {
     every b, other in @choices {
       a == b or not is_same_shape(creases(one.folds), creases(other.folds))
     }
   }
+
+fn is_wrong(choice: Choice) -> Bool { not choice.mistakes.is_empty() }
+
+// Each wrong card makes one mistake, but at the hard levels the third makes the first's and then
+// the second's, unless that shape is on another card already.
+spec fn has_its_levels_mistakes(level: Level, real: [Turn], wrong: [Choice]) -> Bool {
+  is_hard = level != :hatchling and level != :whelp
+  every place, choice in wrong {
+    if is_hard and place == 2 and not both_make_nothing_new(real, wrong[0], wrong[1]) {
+      choice.mistakes == wrong[0].mistakes + wrong[1].mistakes
+    } else {
+      choice.mistakes.size == 1
+    }
+  }
+}
 
 pub fn deal(level: Level, seed: Size) -> Puzzle {
   claim never panics except ["deep recursion"]
@@ -62,7 +81,7 @@ pub fn deal(level: Level, seed: Size) -> Puzzle {
   var rng = random.stream(seed, Int(level))
   folds = List.filled_by(level.folds, _ => if rng.chance(0.5) { Turn.left } else { Turn.right })
   snip = deal_snip(level, edit rng)
-  choices = deal_choices(folds, edit rng)
+  choices = deal_choices(level, folds, edit rng)
   Puzzle { level, seed, strip: Strip { folds, notches: notches(folds, snip) }, snip, choices }
 }
 
@@ -73,14 +92,20 @@ fn deal_snip(level: Level, edit rng: Rng) -> Snip {
   Snip { skipped, layers }
 }
 
-fn deal_choices(folds: [Turn], edit rng: Rng) -> List<Choice> {
-  proved require 2 <= folds.size <= most_folds
+fn deal_choices(level: Level, folds: [Turn], edit rng: Rng) -> List<Choice> {
+  proved require folds.size == level.folds
 
   var mistakes = plausible_mistakes(folds.size)
   rng.shuffle(edit mistakes)
   proof there_are_enough_wrong_choices(folds, mistakes)
   var choices = wrong_choices(folds, mistakes)
   choices.truncate(most_choices - 1)
+
+  // This draws no random number, so a link keeps its right letter.
+  if level.combines_mistakes() and with_both_mistakes(folds, choices[0], choices[1]) is some(both) {
+    choices[2] = both
+  }
+
   choices.insert(rng.below(choices.size + 1), Choice { folds, mistakes: [] })
   choices
 }

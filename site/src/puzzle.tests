@@ -1,5 +1,6 @@
 import codec
 import sha256
+import ./choices { Mistake }
 import ./helpers { letters }
 
 test "a puzzle has its level's folds, and a snip through some of the layers" (
@@ -53,4 +54,81 @@ test kept_by_links {
   :drake, 2     => "182c36cf79b15801"
   :wyvern, 2    => "e8cd588688ad3886"
   :dragon, 2    => "c1310580fd350882"
+}
+
+fn cards(code: Str) -> Text {
+  puzzle = from_code(code) else panic("that names no strip")
+  shapes = puzzle.choices.map(choice => letters(choice.folds)).join(" ")
+  "{shapes}, and {letters(puzzle.strip.folds)} is right"
+}
+
+test cards {
+  "dragon-1" => "RRLRR LLRLL LLRLR RRLRL, and LLRLL is right"
+  "drake-0"  => "RLRR RRLR RLRL RRLL, and RLRR is right"
+  "dragon-2" => "LLLLR RLLLL RLLRL LLLRR, and RLLLL is right"
+  "wyvern-2" => "LLRR RRRL RRLL LLLR, and LLLR is right"
+  "whelp-3"  => "RRL LLL RLR RRR, and RRR is right"
+}
+
+test "the third wrong card stays as it was, if both mistakes would repeat another card" {
+  // Reversing fold 3 and then swapping folds 3 and 4 makes B again.
+  expect cards("drake-12") == "RRRL RRLL RRLR LLLR, and RRRL is right"
+
+  // Reversing fold 5 and then the order makes RRLLR, which is C turned around.
+  expect cards("dragon-35") == "RLLRR RLLRL LRLLR RLRRL, and RLLRL is right"
+}
+
+// A mistake, made on folds that are written like "LLR".
+fn slip(folds: Str, mistake: Mistake) -> Text {
+  opposite = folds.replace("L", "-").replace("R", "L").replace("-", "R")
+  List
+    .filled_by(folds.size, at => match mistake {
+      :mirrored => opposite[at..at + 1]
+      :reversed(fold) if at == fold => opposite[at..at + 1]
+      :swapped(fold) if at == fold => folds[at + 1..at + 2]
+      :swapped(fold) if at == fold + 1 => folds[at - 1..at]
+      :backward => folds[folds.size - at - 1..folds.size - at]
+      else => folds[at..at + 1]
+    })
+    .join("")
+}
+
+test "at the hard levels, the third wrong card makes both mistakes whenever that's a new shape" {
+  level = each(Level.drake, Level.wyvern, Level.dragon)
+  for seed in 0..1000 {
+    puzzle = deal(level, seed)
+    right = letters(puzzle.strip.folds)
+    [first, second, third] = puzzle.choices.filter(choice => letters(choice.folds) != right)
+      else panic("three cards are wrong")
+    both = slip(slip(right, first.mistakes[0]), second.mistakes[0])
+
+    // The first fold only turns a shape around.
+    if [right, letters(first.folds), letters(second.folds)].any(card => card[1..] == both[1..]) {
+      expect third.mistakes.size == 1 and letters(third.folds) == slip(right, third.mistakes[0])
+    } else {
+      expect third.mistakes == first.mistakes + second.mistakes and letters(third.folds) == both
+    }
+  }
+}
+
+fn corners_in_common(a: Choice, b: Choice) -> Int {
+  (one, other) = (creases(a.folds), creases(b.folds))
+  List.filled_by(one.size, corner => one[corner] == other[corner]).count(is_alike => is_alike)
+}
+
+// With one mistake on every wrong card, this won 38% to 50% of the time.
+test "at the hard levels, the card that's most like the others is right about as often as chance" {
+  level = each(Level.drake, Level.wyvern, Level.dragon)
+  var wins = 0.0
+  for seed in 0..1000 {
+    puzzle = deal(level, seed)
+    likeness =
+      puzzle.choices.map(card => puzzle.choices.sum(other => corners_in_common(card, other)))
+    own = likeness[puzzle.answer()]
+
+    // A tie is settled by guessing.
+    if likeness.max() == own { wins += 1.0 / F64(likeness.count(it => it == own)) }
+  }
+
+  expect 220.0 < wins < 280.0
 }

@@ -84,7 +84,9 @@ test "twin puzzles have the same notebook, even when a prediction is right for j
 }
 
 test "the right card and the notched segments look like the others" {
-  tab = open_game(whelp)
+  // On the Drake, D makes two mistakes.
+  (address, segment_count) = each((whelp, 8), ("/?strip=drake-0", 16))
+  tab = open_game(address)
   chosen = each("", "A", "B", "C", "D")
   if chosen != "" { tab.click("Shape {chosen}") }
 
@@ -101,7 +103,7 @@ test "the right card and the notched segments look like the others" {
   if chosen == "" { return }
 
   // A segment has its own name and place, and Tab stops at the first.
-  segments = List.filled_by(8, segment => {
+  segments = List.filled_by(segment_count, segment => {
     markup(tab, "#segment-{segment}", except: ["id", "aria-label", "transform", "tabindex"])
   })
 

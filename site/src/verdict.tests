@@ -136,6 +136,66 @@ test "each kind of mistake is named" {
   }
 }
 
+test "at the hard levels, the third wrong shape is put down to both mistakes, in their order" {
+  cases: List<(Str, Str, List<Int>, Int, Str, Str)> = [
+    (
+      "dragon-1",
+      "D",
+      [3, 6, 22, 27],
+      4,
+      "every fold had gone the other way",
+      "fold 5 had gone left",
+    ),
+    ("drake-0", "D", [1, 8, 9], 4, "folds 2 and 3 had changed places", "fold 4 had gone left"),
+    (
+      "dragon-2",
+      "D",
+      [4, 13, 20, 29],
+      5,
+      "the folds had been made in the opposite order",
+      "fold 4 had gone right",
+    ),
+    ("wyvern-2", "C", [12, 13], 4, "fold 3 had gone right", "every fold had gone the other way"),
+  ]
+  (code, shape, marks, fold, first, second) = each(cases)
+  diagnosis = "Shape {shape} is what you'd get if {first}, and then {second}."
+  tab = open_game("/?strip={code}")
+  predict(tab, shape, marks)
+  unfold(tab)
+  expect verdict(tab)[0] == "Stopped as fold {fold} opened"
+  expect verdict(tab)[1].contains("at the circled corner") and verdict(tab)[2..] == [diagnosis]
+  tab.click("Show the answer")
+  wait(10s)
+  expect verdict(tab)[3..] == [diagnosis]
+}
+
+test "the card with both mistakes shows their shape" {
+  tab = open_game("/?strip=drake-0")
+  route = "left, left, right, right, left, right, right, right, left, left, right, left, left, right, right"
+  expect tab.attribute("Shape D", "aria-description") == "From the pin, it turns {route}."
+}
+
+test "beside a card with both mistakes, the others are judged as ever" {
+  tab = open_game(dragon)
+  predict(tab, "C", [3, 6, 22, 27])
+  unfold(tab)
+  expect verdict(tab)[2] == "Shape C is what you'd get if fold 5 had gone right."
+
+  fresh = open_game(dragon, browser: "fresh")
+  predict(fresh, "B", [3, 6, 22, 27])
+  unfold(fresh)
+  expect verdict(fresh)[0] == "You saw it coming" and fresh.texts(css(".earned")).join("") == "★"
+}
+
+test "a third wrong shape that has kept its one mistake is put down to just that" {
+  tab = open_game("/?strip=drake-12")
+  predict(tab, "D", [1, 2, 3])
+  unfold(tab)
+  tab.click("Show the answer")
+  wait(10s)
+  expect verdict(tab)[3..] == ["Shape D is what you'd get if every fold had gone the other way."]
+}
+
 test "a second try keeps the prediction, and closes the packet again" {
   tab = open_game(whelp)
   predict(tab, "A", [2, 3, 6])
