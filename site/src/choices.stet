@@ -89,7 +89,8 @@ pub proof fn only_the_first_fold_turns_a_shape_around(a: [Turn], b: [Turn]) {
 // What these mistakes lead to, in order, without any shape that's merely the right answer or an
 // earlier choice turned around.
 pub fn wrong_choices(folds: [Turn], mistakes: [Mistake]) -> List<Choice> {
-  require folds.size <= most_folds
+  require folds.size <= most_folds and mistakes.all(mistake => mistake.fits(folds.size))
+  claim never panics except ["deep recursion"]
   claim every choice in result {
     choice.folds.size == folds.size and choice.mistakes.size == 1 and comes_from(choice, folds)
   }
@@ -178,7 +179,8 @@ pub proof fn there_are_enough_wrong_choices(folds: [Turn], mistakes: [Mistake]) 
 }
 
 proof fn is_offered(folds: [Turn], mistakes: [Mistake], mistake: Mistake) {
-  require 1 <= folds.size <= most_folds and mistakes.has(mistake) and mistake.fits(folds.size)
+  require 1 <= folds.size <= most_folds and mistakes.has(mistake)
+  require mistakes.all(it => it.fits(folds.size))
   claim if wrong_choices(folds, mistakes) returns wrong {
     later_folds = misremembered(folds, mistake)[1..]
     later_folds == folds[1..] or any choice in wrong { choice.folds[1..] == later_folds }

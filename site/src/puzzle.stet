@@ -4,7 +4,7 @@ import ./choices {
   Choice, both_make_nothing_new, comes_from, is_same_shape, plausible_mistakes,
   there_are_enough_wrong_choices, with_both_mistakes, wrong_choices,
 }
-import ./folding { FoldCount, Snip, Turn, creases, notches, segment_count }
+import ./folding { FoldCount, Snip, Turn, creases, most_folds, notches, segment_count }
 import ./stages { Strip }
 
 // At a level that `cuts_inside`, the scissors miss the packet's outer layers.
@@ -94,6 +94,25 @@ fn deal_snip(level: Level, edit rng: Rng) -> Snip {
 
 fn deal_choices(level: Level, folds: [Turn], edit rng: Rng) -> List<Choice> {
   proved require folds.size == level.folds
+  claim has_its_levels_mistakes(level, folds, result.filter(is_wrong))
+
+  var choices = deal_wrong_choices(level, folds, edit rng)
+  spec wrong = choices
+  choices.insert(rng.below(choices.size + 1), Choice { folds, mistakes: [] })
+  prove choices.filter(is_wrong) == wrong
+  choices
+}
+
+fn deal_wrong_choices(level: Level, folds: [Turn], edit rng: Rng) -> List<Choice> {
+  proved require folds.size == level.folds and 2 <= folds.size <= most_folds
+  claim never panics except ["deep recursion"]
+  claim result.size == if folds.size == 2 { 1 } else { 3 }
+  claim has_its_levels_mistakes(level, folds, result)
+  claim every a, one in result {
+    every b, other in result {
+      a == b or not is_same_shape(creases(one.folds), creases(other.folds))
+    }
+  }
 
   var mistakes = plausible_mistakes(folds.size)
   rng.shuffle(edit mistakes)
@@ -106,7 +125,6 @@ fn deal_choices(level: Level, folds: [Turn], edit rng: Rng) -> List<Choice> {
     choices[2] = both
   }
 
-  choices.insert(rng.below(choices.size + 1), Choice { folds, mistakes: [] })
   choices
 }
 
