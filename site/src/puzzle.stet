@@ -53,11 +53,15 @@ pub type Puzzle {
   claim every choice in @choices { comes_from(choice, @strip.folds) }
   claim has_its_levels_mistakes(@level, @strip.folds, @choices.filter(is_wrong))
   // No two choices are one shape turned around.
-  claim every a, one in @choices {
-    every b, other in @choices {
+  claim are_different_shapes(@choices)
+
+spec fn are_different_shapes(choices: [Choice]) -> Bool {
+  every a, one in choices {
+    every b, other in choices {
       a == b or not is_same_shape(creases(one.folds), creases(other.folds))
     }
   }
+}
 
 fn is_wrong(choice: Choice) -> Bool { not choice.mistakes.is_empty() }
 
@@ -95,6 +99,11 @@ fn deal_snip(level: Level, edit rng: Rng) -> Snip {
 fn deal_choices(level: Level, folds: [Turn], edit rng: Rng) -> List<Choice> {
   proved require folds.size == level.folds
   claim has_its_levels_mistakes(level, folds, result.filter(is_wrong))
+  claim every choice in result {
+    choice.folds.size == folds.size and comes_from(choice, folds)
+  }
+
+  claim are_different_shapes(result)
 
   var choices = deal_wrong_choices(level, folds, edit rng)
   spec wrong = choices
@@ -108,10 +117,13 @@ fn deal_wrong_choices(level: Level, folds: [Turn], edit rng: Rng) -> List<Choice
   claim never panics except ["deep recursion"]
   claim result.size == if folds.size == 2 { 1 } else { 3 }
   claim has_its_levels_mistakes(level, folds, result)
-  claim every a, one in result {
-    every b, other in result {
-      a == b or not is_same_shape(creases(one.folds), creases(other.folds))
-    }
+  claim are_different_shapes(result)
+  claim every choice in result {
+    is_wrong(choice)
+      and choice.folds.size == folds.size
+      and comes_from(choice, folds)
+      and not is_same_shape(creases(choice.folds), creases(folds))
+      and not is_same_shape(creases(folds), creases(choice.folds))
   }
 
   var mistakes = plausible_mistakes(folds.size)
