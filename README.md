@@ -22,12 +22,16 @@ Node 22.15 or later to run or test.
     stet prove          # proves the claims
     stet release        # writes the site to site/dist
 
-## A question for the owner
+## Questions for the owner
 
 - What should the third wrong card be when both mistakes only make a shape that's on another card?
   That's about 12% of links at the hard levels. On `drake-12`, B has fold 3 reversed, and swapping
   folds 3 and 4 then changes nothing. No choice may be another one turned around, so those links keep
   the third card that they had, with its one mistake.
+- Should the card with both mistakes be able to have any letter? The card that's most like the others
+  is now right 26% or 27% of the time. But the new card is always D, unless D is right, and the right
+  one is usually two slips from it. So taking whichever of A to C isn't one slip from D wins about
+  55% of the time. Moving it would change the letters of the wrong cards that links have to keep.
 
 ## What the owner has decided
 
@@ -104,13 +108,13 @@ Node 22.15 or later to run or test.
 |-|-|-|
 | Every fold doubles the segments. | One more fold gives twice as many, up to ten folds. | Which way each crease turns. It's compared with a model that folds piles of paper, for every order of up to seven folds. |
 | Each clipped layer makes exactly one notch. | Every puzzle clips some layers but not all, and has as many notches as clipped layers, each on a different segment of the strip. | Which segment lies in which layer, against the same model, and which layers each level clips. |
-| Wrong choices come from plausible mistakes. | Every wrong choice in a puzzle is the real folds with its named mistake applied. Each mistake changes the folds as described below, and no others. A puzzle has two choices for two folds, and otherwise four. | The words of "Shape A is what you'd get if…", and that the deals vary. |
+| Wrong choices come from plausible mistakes. | Every wrong choice in a puzzle is the real folds with its named mistakes applied in their order. At the three hard levels, the third has the first one's mistake and then the second's, unless that makes the shape of one of those two or of the answer. Every other has just one. Each mistake changes the folds as described below, and no others. A puzzle has two choices for two folds, and otherwise four. | That the deals vary. Over 1,000 links a level: that doing what "Shape A is what you'd get if…" says makes that shape, that links keep what they dealt before, and, at the hard levels, that the card most like the others is right about as often as chance. |
 | No choice is another one turned around. | Every puzzle has exactly one right choice, and no two choices have the same turns, read from either end. The pool that they're dealt from drops a mistake's shape for no other reason. | That this is the same as being able to rotate one picture onto the other, for every pair of shapes of up to five folds. |
 | Unfolding stops at the first contradiction. | At every stage, the turns are the first ones of the opened shape, and each arm has the notches that folding the opened strip back up would put there. The stage that's found differs from the prediction, and no earlier one does. The corner or arm that's blamed is out, and really differs. Unfolding begins from the closed packet, and nothing but time moves it on. The verdict comes only at that stage, and no later fold begins to open unless the answer is being shown. | That the paper is drawn as it is in that step, that the rings go round the place that's blamed, and what the verdict says of it. |
 | The verdict is fair. | A prediction passes just when it has the right shape and its marks are on the notches. No segment is marked twice, a new mark removes no other but the oldest when all are down, and a prediction can't change while it's being judged. | That the page shows the player's shape and marks, and what the keys do. |
 | Nothing is given away early. | Outside a working, no fold begins to open until a shape is chosen and all the marks are down. An unfolding goes past its stop only when the answer is asked for, after a wrong prediction has been judged, and there's no trying again after that. Nothing on the page can ask but the "Show the answer" button's own view. The notebook's views that take a prediction can't read the round or deal it again. They get a worksheet, which is the same for the same cards, number of notches and prediction, whatever the answer is. | That the score, the colors and the confetti wait for the verdict, and that the notebook's judging view waits for "Unfold it". That no hint reaches the notebook another way, as through a var that other code sets. Views outside the notebook can read the answer, since the mat has to draw the real strip, and nothing stops one from printing it. |
 | Only a right first try scores. | Recording one adds a star at its own level, up to three, and one to the streak. Recording a first miss ends the streak, and gains nothing. A second try changes nothing, and nor does any strip that was recorded before, however long ago. A deal that's given the score passes over all of those. Stars and the best streak never go down. Only three small functions can save: one to record a result, one to give up a first try, and one to remember the level. | That those three do just that, that the page deals from the saved score, that each strip has its own name, that the score outlasts a visit and is shared by tabs, and when the next level is offered. |
-| A strip that's left can be had back. | Only a waiting strip or an unfinished working is offered: the one that was left last, unless that would put a waiting strip with no shape chosen in place of one that has a shape or a working. It comes back just as it was left, so a second try is still a second try. Going back ends the offer. Neither dealing nor going back can record a result. | That the page sets a strip aside at each deal, ends the offer at a mark or at "Work it out" and remembers the level, and that the button covers nothing. |
+| A strip that's left can be had back. | Only a waiting strip or an unfinished working is offered: the one that was left last, unless that would put a waiting strip with no shape chosen in place of one that has a shape or a working, or one with no mark in place of one that has a mark or a working. It comes back just as it was left, so a second try is still a second try. Going back ends the offer. Neither dealing nor going back can record a result. | That the page sets a strip aside at each deal, ends the offer at a mark or at "Work it out" and remembers the level, and that the button covers nothing. |
 | Working never scores. | Nothing changes stars, streak or best but recording the unfolding of a first try. A round whose working has begun is never a first try again. Giving up a first try marks that strip as tried, and changes nothing else. The page begins no working until it has called the function that saves this. | That the function saves it for the right strip, that it holds across reloads and tabs, and when the warning shows. |
 | A working gives nothing away early. | No fold begins to open until it has been opened with a turn chosen, whatever the slider or Replay asks for. The answer can't change after that, and isn't checked until the fold is fully open. The views that ask can't read the round. They get a question, which is the same for the same snip, number of folds, open folds and answer, however the closed folds went. | That the notebook keeps the secret while the fold is swinging open, when it can read the round. The mat's step buttons go on showing which way each fold went, as they do while predicting. |
 | A working is true to the strip. | It begins afresh from the closed packet, and leaves the prediction as it was. Each question starts with no turn, the real open folds, and each clipped layer in its real arm. An answer has one notch for each clipped layer, in that arm or the one that swings out of it. It's right just when the turn and every count are, and a miss blames the new corner, or else the first arm that differs. Each right answer adds one to the total. Swinging out the layers on the fold's side, in reverse order, takes every layer to its place in the real strip. | Which segment lies in which layer, as above. Grouping the clipped layers by arm, and all the words of the explanation. |
