@@ -104,31 +104,42 @@ Node 22.15 or later to run or test.
 
 ## The rules that it keeps
 
+The proofs are about the game's rules. **How the page uses those rules is only tested:** that each
+button and key makes the right move, that the page shows what the rules answer, and that the score
+is saved, outlasts a visit and is shared by tabs. That goes for every row, and the last column has
+what else is only tested.
+
+The *mat* is where the real strip is drawn, and the *notebook* is the panel where you answer. A
+*stage* is the strip with some of its folds open, and an *arm* is one straight bundle of layers in
+it. A *working* is a go at "Work it out".
+
 | Rule | Proved | Only tested |
 |-|-|-|
-| Every fold doubles the segments. | One more fold gives twice as many, up to ten folds. | Which way each crease turns. It's compared with a model that folds piles of paper, for every order of up to seven folds. |
-| Each clipped layer makes exactly one notch. | Every puzzle clips some layers but not all, and has as many notches as clipped layers, each on a different segment of the strip. | Which segment lies in which layer, against the same model, and which layers each level clips. |
-| Wrong choices come from plausible mistakes. | Every wrong choice in a puzzle is the real folds with its named mistakes applied in their order. At the three hard levels, the third has the first one's mistake and then the second's, unless that makes the shape of one of those two or of the answer. Every other has just one. Each mistake changes the folds as described below, and no others. A puzzle has two choices for two folds, and otherwise four. | That the deals vary. Over 1,000 links a level: that doing what "Shape A is what you'd get if…" says makes that shape, that links keep what they dealt before, and, at the hard levels, that the card most like the others is right about as often as chance. |
-| No choice is another one turned around. | Every puzzle has exactly one right choice, and no two choices have the same turns, read from either end. The pool that they're dealt from drops a mistake's shape for no other reason. | That this is the same as being able to rotate one picture onto the other, for every pair of shapes of up to five folds. |
-| Unfolding stops at the first contradiction. | At every stage, the turns are the first ones of the opened shape, and each arm has the notches that folding the opened strip back up would put there. The stage that's found differs from the prediction, and no earlier one does. The corner or arm that's blamed is out, and really differs. Unfolding begins from the closed packet, and nothing but time moves it on. The verdict comes only at that stage, and no later fold begins to open unless the answer is being shown. | That the paper is drawn as it is in that step, that the rings go round the place that's blamed, and what the verdict says of it. |
-| The verdict is fair. | A prediction passes just when it has the right shape and its marks are on the notches. No segment is marked twice, a new mark removes no other but the oldest when all are down, and a prediction can't change while it's being judged. | That the page shows the player's shape and marks, and what the keys do. |
-| Nothing is given away early. | Outside a working, no fold begins to open until a shape is chosen and all the marks are down. An unfolding goes past its stop only when the answer is asked for, after a wrong prediction has been judged, and there's no trying again after that. Nothing on the page can ask but the "Show the answer" button's own view. The notebook's views that take a prediction can't read the round or deal it again. They get a worksheet, which is the same for the same cards, number of notches and prediction, whatever the answer is. | That the score, the colors and the confetti wait for the verdict, and that the notebook's judging view waits for "Unfold it". That no hint reaches the notebook another way, as through a var that other code sets. Views outside the notebook can read the answer, since the mat has to draw the real strip, and nothing stops one from printing it. |
-| Only a right first try scores. | Recording one adds a star at its own level, up to three, and one to the streak. Recording a first miss ends the streak, and gains nothing. A second try changes nothing, and nor does any strip that was recorded before, however long ago. A deal that's given the score passes over all of those. Stars and the best streak never go down. Only three small functions can save: one to record a result, one to give up a first try, and one to remember the level. | That those three do just that, that the page deals from the saved score, that each strip has its own name, that the score outlasts a visit and is shared by tabs, and when the next level is offered. |
-| A strip that's left can be had back. | Only a waiting strip or an unfinished working is offered: the one that was left last, unless that would put a waiting strip with no shape chosen in place of one that has a shape or a working, or one with no mark in place of one that has a mark or a working. It comes back just as it was left, so a second try is still a second try. Going back ends the offer. Neither dealing nor going back can record a result. | That the page sets a strip aside at each deal, ends the offer at a mark or at "Work it out" and remembers the level, and that the button covers nothing. |
-| Working never scores. | Nothing changes stars, streak or best but recording the unfolding of a first try. A round whose working has begun is never a first try again. Giving up a first try marks that strip as tried, and changes nothing else. The page begins no working until it has called the function that saves this. | That the function saves it for the right strip, that it holds across reloads and tabs, and when the warning shows. |
-| A working gives nothing away early. | No fold begins to open until it has been opened with a turn chosen, whatever the slider or Replay asks for. The answer can't change after that, and isn't checked until the fold is fully open. The views that ask can't read the round. They get a question, which is the same for the same snip, number of folds, open folds and answer, however the closed folds went. | That the notebook keeps the secret while the fold is swinging open, when it can read the round. The mat's step buttons go on showing which way each fold went, as they do while predicting. |
-| A working is true to the strip. | It begins afresh from the closed packet, and leaves the prediction as it was. Each question starts with no turn, the real open folds, and each clipped layer in its real arm. An answer has one notch for each clipped layer, in that arm or the one that swings out of it. It's right just when the turn and every count are, and a miss blames the new corner, or else the first arm that differs. Each right answer adds one to the total. Swinging out the layers on the fold's side, in reverse order, takes every layer to its place in the real strip. | Which segment lies in which layer, as above. Grouping the clipped layers by arm, and all the words of the explanation. |
-| The marks are named fairly. | The marks that are picked out for a blamed arm are just those that fold into it, and there are none at the last stage or before the verdict. A right mark is on a notch, a wrong one isn't, and a missed notch has no mark. | That these are given the player's own prediction, and that the grades wait for "Show the answer". |
+| Every fold doubles the segments. | One more fold gives twice as many, up to ten folds. | Which way each crease turns. |
+| Each clipped layer makes exactly one notch. | Every puzzle clips some layers but not all. It has as many notches as clipped layers, each on a different segment. | Which segment lies in which layer, and which layers each level clips. |
+| Wrong cards come from plausible mistakes. | Each wrong card is the real folds with its mistakes made in order, as "The wrong cards" says above. Each mistake changes just the folds that it names. There are two cards for two folds, and otherwise four. | That "Shape A is what you'd get if…" describes those mistakes, that deals vary, and that links keep what they dealt before. |
+| No card is another one turned around. | Exactly one card is right. No two have the same turns, read from either end. | That this is the same as being able to rotate one picture onto the other. |
+| Unfolding stops at the first contradiction. | Each stage has the turns and notches that folding the opened strip back up would give. Unfolding starts from the closed packet, and stops at the first stage that differs from your prediction. The verdict comes only then. The corner or arm that's blamed can be seen at that stage, and really differs. | That the rings go round the place that's blamed. |
+| The verdict is fair. | A prediction passes just when it has the right shape and its marks are on the notches. It can't change while it's being judged. No segment is marked twice. A new mark removes at most one other, and only when all are down. | That the mark it removes is the oldest. |
+| Nothing is given away early. | Outside a working, no fold opens until you've chosen a shape and made all your marks. The strip opens past a contradiction only by "Show the answer", and there's no trying again after that. While you predict, the notebook can't look up the real strip. Its worksheet, of the cards, the number of notches and your prediction, is the same whatever the answer is. | That no hint reaches the notebook another way, or shows outside it. That the score, the colors and the confetti wait for the verdict. |
+| Only a right first try scores. | A right first try adds one to the streak, and a star at its level, up to three. A first miss ends the streak, and gains nothing. A strip that counts as tried stays so, and can't change the score. A random deal passes over such strips. No result lowers the stars or the best streak. | That a strip you've never played doesn't count as tried, and when the next level is offered. |
+| A strip that's left can be had back. | Only a waiting strip or an unfinished working is offered. It's the one left last, with the two exceptions in "Leaving a strip, links and keys". It's kept just as it was left, so a second try is still a second try. Going back ends the offer. Neither dealing nor going back can record a win or a miss. | That the button covers nothing. |
+| Working never scores. | The page gives up a first try before it begins a working. That marks a strip as tried, and changes nothing else. Going back to predicting doesn't restore the first try. | That it's the strip being worked out that's marked, and when the warning about the star shows. |
+| A working gives nothing away early. | No fold opens until you've chosen a turn and asked to open it, whatever the slider or Replay does. Your answer can't change after that, and isn't checked until the fold is fully open. A question is the same however the closed folds went. | That the notebook keeps the secret while the fold is swinging open. |
+| A working is true to the strip. | It starts from the closed packet, and leaves your prediction as it was. Each question has the real open folds, and each clipped layer in its real arm. An answer has one notch for each clipped layer, and is right just when the turn and every count are. A miss blames the new corner, or else the first arm that differs. Each right answer adds one to the total. The rule that it teaches is true: the layers on the fold's side swing out in reverse order. | Which of an arm's layers a question shows as clipped, and that it shows your own answer so far. |
+| The marks are named fairly. | The rule for a blamed arm picks just the marks that fold into it, and none at the last stage. None is picked out before the verdict. A right mark is on a notch, a wrong one isn't, and a missed notch has no mark. | That the verdict does pick those marks out, and that right, wrong and missed wait for "Show the answer". |
 
-The proofs stop at the rules' files, apart from the claims in app.stet, game.stet and notebook.stet
-about which code may read or show the answer, deal, save or begin a working. Dealing a puzzle,
-marking a segment, judging a prediction and running the clock are proved not to panic, if the stack
-has room for ten folds. The other claims are about calls that return, and elsewhere a few conditions
-on arguments are checked at run time.
+Dealing a puzzle, marking a segment, judging a prediction and moving the clock on are also proved
+not to panic, if the stack has room for ten folds. Other moves could panic without breaking a proof.
+Nothing is proved about the picture in "Fold your own".
 
-All that the page draws and says is only tested, and so are its focus and its address:
+The tests go this far:
 
-- The tests read back the shapes, notches, arrows, counts and sentences, and compare them with
+- Creases and layers are compared with a model that folds piles of paper, for every order of up to
+  seven folds. Rotated pictures are compared for every pair of shapes of up to five.
+- What links deal, and what's said of each wrong card, are checked over 1,000 links a level. At the
+  hard levels, the card that's most like the others has to be right about as often as chance.
+- The shapes, notches, arrows, counts and sentences on the page are read back, and compared with
   answers that were worked out by hand.
 - On each level, at least 250 random moves are played, and after each the page is compared with a
   plain model of a game. That model takes its puzzles and its stopping stage from the proved rules,
