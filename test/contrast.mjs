@@ -3,8 +3,9 @@
 import { withChromium } from "./chromium.mjs";
 import { contrast, difference } from "./picture.mjs";
 
-const desktop = { width: 1280, height: 900 };
-const forcedDisplays = [false, true].map(dark => ({ ...desktop, forced: true, dark }));
+// The phone is as tall as its page, so that one picture has all of it.
+const desktop = { width: 1280, height: 900 }, phone = { width: 390, height: 1500 };
+const lightAndDark = display => [false, true].map(dark => ({ ...display, dark }));
 
 // A star is solid if its middle has more of its outline's brightness than of its background's.
 async function solidStars(tab) {
@@ -53,6 +54,61 @@ async function choicesAndLayers(open, display, expect) {
   expect("layers that are filled", inked.flatMap((share, layer) => share > 0.75 ? [layer + 1] : []).join(), "12,13,14,15");
 }
 
+// Whatever is on show, its words can be read, and whatever is chosen or circled looks it.
+async function expectPlain(tab, screen, expect) {
+  const picture = await tab.picture();
+  const faint = (await tab.words("body :not(:disabled, :disabled *)")).filter(({ box }) => picture.contrastIn(box) < 4.5);
+  expect(`faint words in ${screen}`, faint.map(word => word.text).join(" "), "");
+
+  const rings = await tab.boxes(".ring"), chosen = await tab.run(hideChoices);
+  const without = await tab.picture();
+  await tab.run(() => window.showChoices());
+  const alike = chosen.filter(({ box }) => difference(picture.within(box), without.within(box)) < 0.15);
+  expect(`choices that don't show in ${screen}`, alike.map(choice => choice.name).join(), "");
+
+  for (const { x, y, width, height } of rings) {
+    const rim = Array.from({ length: 360 }, (_, step) => [x + width / 2 * (1 + Math.cos(step)), y + height / 2 * (1 + Math.sin(step))]);
+    expect(`a ring shows in ${screen}`, difference(rim.map(at => picture.at(...at)), rim.map(at => without.at(...at))) > 0.15, true);
+  }
+}
+
+// This runs in the page. It hides the rings, and lists all that's chosen, which it draws as if it weren't.
+function hideChoices() {
+  const chosen = [], undo = [];
+  for (const element of document.querySelectorAll("body *")) {
+    const state = ["aria-pressed", "aria-selected", "aria-checked", "aria-current"]
+      .find(name => (element.getAttribute(name) ?? "false") !== "false");
+    if (!state && !element.checked) continue;
+    const drawn = element.querySelector(".spot") ?? element;
+    chosen.push({ name: element.ariaLabel ?? element.textContent, box: drawn.getBoundingClientRect().toJSON() });
+    const was = state && element.getAttribute(state);
+    const set = isOn => state ? element.setAttribute(state, isOn ? was : "false") : element.checked = isOn;
+    set(false);
+    undo.push(() => set(true));
+  }
+  for (const ring of document.querySelectorAll(".ring")) {
+    ring.style.visibility = "hidden";
+    undo.push(() => ring.style.visibility = "");
+  }
+  window.showChoices = () => undo.forEach(step => step());
+  return chosen;
+}
+
+async function everyScreen(open, display, expect) {
+  const tab = await open("/?strip=dragon-1", display);
+  for (const [screen, buttons, lastToCome] of [
+    ["a prediction", ["Shape B", "Segment 3", "Segment 6", "Segment 22", "Segment 28", "Snip"], ".notch"],
+    ["a stop", ["Unfold it"], ".stopped"],
+    ["a question", ["Work it out", "Turn right"], ".sharing"],
+    ["a lesson", ["Open it"], ".stopped"],
+    ["Fold your own", ["Fold your own"], ".workshop"],
+  ]) {
+    await tab.press(...buttons);
+    await tab.waitFor(lastToCome);
+    await expectPlain(tab, screen, expect);
+  }
+}
+
 await withChromium(async open => {
   const run = (check, display) => check(open, display, (what, found, wanted) => {
     if (found === wanted) return;
@@ -60,7 +116,11 @@ await withChromium(async open => {
     process.exitCode = 1;
   });
 
-  for (const check of [starsAndLevels, choicesAndLayers]) {
-    await Promise.all(forcedDisplays.map(display => run(check, display)));
+  for (const [check, displays] of [
+    [starsAndLevels, [{ ...desktop, forced: true }, { ...desktop, forced: false }]],
+    [choicesAndLayers, [{ ...desktop, forced: true }, { ...phone, forced: true }]],
+    [everyScreen, [{ ...desktop, forced: true }]],
+  ]) {
+    await Promise.all(displays.flatMap(lightAndDark).map(display => run(check, display)));
   }
 });

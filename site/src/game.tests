@@ -244,6 +244,7 @@ fn Model.expect_on(self, tab: BrowserTab) {
   Score { stars, streak, best } = @score_on_show
   earned = Level.all.map(level => "★".repeat(if level == @puzzle.level { stars } else { 0 }))
   expect tab.texts(css(".earned")) == earned
+  expect tab.texts(css(".stars")) == earned.map(solid => solid + "☆".repeat(3 - solid.char_count()))
   expect (tab.attribute(@puzzle.level.title, "aria-description") else "").ends_with(
     "{stars} of 3 stars"
   )
