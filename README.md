@@ -17,10 +17,10 @@ own" shows what any order of up to ten folds opens to.
 It's written in Stet, whose pages are experimental. It has only been tried in Chromium, and needs
 Node 22.15 or later to run or test.
 
-    stet run --watch    # serves it at http://127.0.0.1:8080
-    stet test           # runs the tests
-    stet prove          # proves the claims
-    stet release        # writes the site to site/dist
+    stet run --watch       # serves it at http://127.0.0.1:8080
+    stet test --scripts    # runs the tests, and the script in test/
+    stet prove             # proves the claims
+    stet release           # writes the site to site/dist
 
 ## Questions for the owner
 
@@ -102,6 +102,12 @@ Node 22.15 or later to run or test.
 - Until "Unfold it" is pressed, nothing in the notebook singles out the right shape or the real
   notches.
 
+## Stars, the saved score and high contrast
+
+- An earned star is solid and an unearned one is hollow, whatever the display's settings.
+- With forced colors, as in Windows' contrast themes, the current level and step, the chosen card or
+  turn, and an arm's clipped layers are filled with the theme's highlight. Every layer is outlined.
+
 ## The rules that it keeps
 
 The proofs are about the game's rules. **How the page uses those rules is only tested:** that each
@@ -149,6 +155,9 @@ The tests go this far:
   Whelp strips that differ in the fold that a working asks about, until it has opened.
 - A fold is worked out by keys alone, and a whole Dragon on a 390 by 800 screen. Labels, focus and
   status regions are read back, but no real screen reader has been tried.
+- test/contrast.mjs reads the page's pixels with forced colors, light and dark. It counts the solid
+  stars and the layers, and on five screens checks that every word can be read, and that every choice
+  and ring shows. The themes are Chromium's imitations, and Windows itself hasn't been tried.
 - In Chromium, buttons are pressed at random to look for a panic or a hang: 80 presses from each
   level, and 40 each from a wrong verdict, a right one, a working and the folding table.
 
@@ -174,7 +183,8 @@ The random moves and presses are the same on every run.
 
 ## The code
 
-It's all in site/src.
+It's all in site/src, apart from the test in test/. That's written for Node, since Stet's page tests
+can't force the colors or read the page's pixels.
 
 | Files | What they have |
 |-|-|

@@ -144,6 +144,11 @@ html, body { background: var(--desk) }
   from { opacity: 0 }
 }
 
+/* Forced colors take away the mat's green, so a ring there has to show on the page's own color. */
+@media (forced-colors: active) {
+  .board { --fault: inherit }
+}
+
 /* Side by side, the mat and the notebook fill the window. */
 @media (min-width: 56rem) {
   .desk { grid-template-columns: minmax(0, 1.2fr) minmax(0, 1fr); min-height: min(100dvh - 10.7rem, 48rem) }

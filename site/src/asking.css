@@ -26,3 +26,7 @@ label:has(:focus-visible) { outline: 2px solid var(--primary-text); outline-offs
 
 /* The radio button covers its label, unseen. */
 input { position: absolute; inset: 0; width: 100%; height: 100%; margin: 0; opacity: 0; cursor: inherit }
+
+@media (forced-colors: active) {
+  label:has(:checked) { forced-color-adjust: none; border-color: Highlight; outline-color: CanvasText; color: HighlightText; background: Highlight }
+}

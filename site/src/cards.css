@@ -33,3 +33,8 @@ path {
 }
 
 .pin { stroke: var(--pin); stroke-width: 9px }
+
+@media (forced-colors: active) {
+  label:has(:checked) { forced-color-adjust: none; --ink: HighlightText; --pin: HighlightText; border-color: Highlight; outline-color: CanvasText; background: Highlight }
+  label:has(:checked) span { color: HighlightText }
+}

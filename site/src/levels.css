@@ -20,7 +20,7 @@
 .level[aria-pressed="true"] { border-color: var(--paper); background: color-mix(in oklab, var(--paper) 20%, var(--card)) }
 small { flex-basis: 100%; color: var(--muted-foreground); text-align: start }
 
-.stars { color: color-mix(in oklab, var(--ink) 20%, transparent) }
+.stars { color: var(--muted-foreground) }
 .earned { color: light-dark(#c77700, var(--notch)) }
 
 .tools { --gap: 0 }
@@ -36,4 +36,9 @@ dd { margin: 0; font: 700 1.35rem/1 var(--font-heading) }
   .level { flex-direction: column; align-items: center; padding-inline: 0; font-size: 0.78rem }
   small { display: none }
   dd { font-size: 1.1rem }
+}
+
+@media (forced-colors: active) {
+  .level[aria-pressed="true"] { forced-color-adjust: none; border-color: Highlight; color: HighlightText; background: Highlight }
+  small, .stars, .earned { color: inherit }
 }

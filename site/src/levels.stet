@@ -47,7 +47,7 @@ view LevelButton(level: Level) {
   >
     <b>{level.title}</b>
     <span class="stars">
-      <span class="earned">{"★".repeat(@stars)}</span>{"★".repeat(most_stars - @stars)}
+      <span class="earned">{"★".repeat(@stars)}</span>{"☆".repeat(most_stars - @stars)}
     </span>
     <small>{@summary}</small>
   </button>

@@ -15,3 +15,8 @@ p { margin: 0 0 0.15rem; font-size: 0.78rem; line-height: 1.25 }
 .share button { width: 2.4rem; height: 2.4rem }
 .tally { display: grid; justify-items: center; min-width: 3.1rem; font-size: 0.72rem; line-height: 1.25; white-space: nowrap }
 .tally b { width: 1.5rem; border-radius: 50%; font-size: 0.9rem; line-height: 1.5rem; text-align: center }
+
+@media (forced-colors: active) {
+  .layers span { outline: 1px solid CanvasText; outline-offset: -1px }
+  .layers .clipped { forced-color-adjust: none; color: HighlightText; background: Highlight }
+}

@@ -45,3 +45,9 @@ input::-moz-range-thumb { background: var(--paper) }
   .step { font-size: 0.72rem }
   .step small { font-size: 0.6rem }
 }
+
+@media (forced-colors: active) {
+  button { color: ButtonText }
+  button:disabled { color: GrayText }
+  button.step[aria-current="step"] { forced-color-adjust: none; outline-color: CanvasText; color: HighlightText; background: Highlight }
+}
