@@ -3,6 +3,8 @@ import ./player { arrow_on, compass, open_game, predict, verdict, whelp }
 
 with test_tabs
 
+const impossible = "Real paper couldn't lie like this: it would pass through itself."
+
 fn open_workshop() -> BrowserTab {
   tab = open_game(whelp)
   tab.click("Fold your own")
@@ -77,4 +79,61 @@ test "the arrows point the way that each fold goes, or would go" {
 
   tab.click("Reverse fold 1, now left")
   expect arrow_on(tab, ".fold:first-child") == "right"
+}
+
+// It has to be in a status region, where a screen reader gets it too.
+fn says_impossible(tab: BrowserTab) -> Bool {
+  wait(2s)
+  is_said = tab.texts(css("[role=status]")).has(impossible)
+  expect tab.is_visible(impossible) == is_said
+  is_said
+}
+
+test "the sentence about real paper comes and goes with the folds and the angle" {
+  tab = open_workshop()
+  tab.click("Flat strip")
+  for _ in 0..4 { tab.click("Fold left") }
+  tab.type("Crease angle", "75")
+  expect says_impossible(tab)
+  tab.click("Undo a fold")
+  for degrees in ["60", "75"] {
+    expect not says_impossible(tab)
+    tab.type("Crease angle", degrees)
+  }
+
+  tab.click("Fold left")
+  expect says_impossible(tab)
+  tab.click("Right angle")
+  expect not says_impossible(tab)
+}
+
+test "each pattern crosses itself at its own angles" {
+  (pattern, crossing, clear) = each(
+    ("Always left", ["60", "89", "93"], ["90", "100", "180"]),
+    ("Alternating", ["60", "75", "89"], ["90", "93", "179"]),
+  )
+  tab = open_workshop()
+  tab.click(pattern)
+  for degrees in crossing[..] + clear {
+    tab.type("Crease angle", degrees)
+    expect says_impossible(tab) == crossing.has(degrees)
+  }
+}
+
+test "the sentence about real paper covers no paper, and moves nothing as it comes and goes" {
+  set_time_limit(120s)
+  (width, height) = each((390, 800), (320, 640), (1280, 800))
+  tab = open_workshop()
+  tab.resize(width, height)
+  tab.type("Crease angle", "93")
+  expect not says_impossible(tab)
+  (slider, window) = (tab.bounding_box("Crease angle"), tab.bounding_box(css(".window")))
+  for (degrees, crosses) in [("89", true), ("90", false)] {
+    tab.type("Crease angle", degrees)
+    expect says_impossible(tab) == crosses and not tab.overflows_horizontally(css("html"))
+    expect tab.bounding_box("Crease angle") == slider and tab.bounding_box(css(".window")) == window
+    if crosses {
+      expect tab.bounding_box(css(".board [role=status]")).y >= window.y + window.height
+    }
+  }
 }
