@@ -1,5 +1,6 @@
 import ./geometry { Point }
 import ./helpers { fold_orders, turns }
+import ./pairwise { has_crossing }
 import ./stages { arm_of }
 import ./track { Track }
 
@@ -45,28 +46,11 @@ test "at each stage, a segment is drawn beside the others in its arm" {
   }
 }
 
-fn side(from: Point, to: Point, point: Point) -> F64 {
-  (to.x - from.x) * (point.y - from.y) - (to.y - from.y) * (point.x - from.x)
-}
-
-fn crosses_itself(points: [Point]) -> Bool {
-  for i in 1..points.size {
-    for j in 1..i - 1 {
-      (a, b, c, d) = (points[i - 1], points[i], points[j - 1], points[j])
-      if side(a, b, c) * side(a, b, d) < -1e-12 and side(c, d, a) * side(c, d, b) < -1e-12 {
-        return true
-      }
-    }
-  }
-
-  false
-}
-
 test "paper that's at rest never passes through itself" {
   for folds in fold_orders(1, 5) {
     for count in 0..=folds.size {
-      expect not crosses_itself(Track(folding_pose(folds, count), sharpest: 0.4).points)
-      expect not crosses_itself(Track(unfolding_pose(folds, count), sharpest: 0.4).points)
+      expect not has_crossing(Track(folding_pose(folds, count), sharpest: 0.4).points)
+      expect not has_crossing(Track(unfolding_pose(folds, count), sharpest: 0.4).points)
     }
   }
 }

@@ -1,4 +1,7 @@
+import random
 import test_tabs { BrowserTab, css, wait }
+import ./helpers { turns }
+import ./pairwise { is_impossible, resting_pose }
 import ./player { arrow_on, compass, open_game, predict, verdict, whelp }
 
 with test_tabs
@@ -136,4 +139,54 @@ test "the sentence about real paper covers no paper, and moves nothing as it com
       expect tab.bounding_box(css(".board [role=status]")).y >= window.y + window.height
     }
   }
+}
+
+// Presses any of the buttons that change the folds.
+fn refold_at_random(tab: BrowserTab, edit rng: random.Rng) {
+  folds = folds_on(tab)
+  var buttons: List<Text> = [
+    ["Always left", "Alternating", "Surprise me", "Flat strip"][rng.below(4)],
+  ]
+  if folds.size < most_folds { buttons += ["Fold left", "Fold right"] }
+  if folds.size > 0 {
+    fold = rng.below(folds.size)
+    buttons += ["Undo a fold", "Reverse fold {fold + 1}, now {folds[fold].name}"]
+  }
+
+  tab.click(buttons[rng.below(buttons.size)])
+}
+
+fn folds_on(tab: BrowserTab) -> List<Turn> {
+  turns(tab.texts(css(".fold small")).map(name => name.first_bytes(1).upper_ascii()).join(""))
+}
+
+fn numbers_in(path: Str) -> List<F64> {
+  path[1..].replace(",", " ").words().list().filter_map(word => word.to_float())
+}
+
+test "whatever is pressed, the sentence shows just when the paper that's drawn crosses itself" {
+  set_time_limit(120s)
+  var rng = random.new(1), degrees = 90, times_said = 0
+  tab = open_workshop()
+  tab.click("Flat strip")
+  for _ in 0..80 {
+    if rng.chance(0.6) {
+      refold_at_random(tab, edit rng)
+    } else {
+      degrees = 60 + rng.below(if rng.chance(0.8) { 40 } else { 121 })
+      tab.type("Crease angle", "{degrees}")
+    }
+
+    is_said = says_impossible(tab)
+    expect is_said == is_impossible(folds_on(tab), degrees)
+    if is_said { times_said += 1 }
+
+    // The model has judged the very line that's on the mat.
+    drawn = numbers_in(tab.attribute(css(".edge"), "d") else "")
+    judged = numbers_in(opened_scene(resting_pose(folds_on(tab), degrees)).wall.edge)
+    expect drawn.size == judged.size
+    for i, number in drawn { expect number.is_near(judged[i], 0.11) }
+  }
+
+  expect 20 <= times_said <= 60
 }
