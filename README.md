@@ -39,7 +39,8 @@ Node 22.15 or later to run or test.
 - "Fold your own" may be used in mid-puzzle, at no cost.
 - A streak counts right first tries since the last miss, at any level. A skip doesn't end it, and
   the same folds under a new name can score.
-- The paper may pass through itself in mid-swing, but never at rest.
+- The paper may pass through itself in mid-swing, but never at rest. The one exception is "Fold your
+  own", which then says so.
 - "Turned around" means rotated, from either end, so a mirror image is a fair wrong choice. Two
   choices at Hatchling are fine, and marks are judged by each arm's count.
 - The mat's step buttons may show which way each fold went during a working.
@@ -102,6 +103,15 @@ Node 22.15 or later to run or test.
 - Until "Unfold it" is pressed, nothing in the notebook singles out the right shape or the real
   notches.
 
+## Fold your own
+
+- Creases open to any angle from 60° to 180°. Just when the resting strip crosses itself, a line under
+  it says "Real paper couldn't lie like this: it would pass through itself." A screen reader gets
+  that too. Its room is always kept, so it covers nothing and moves nothing.
+- That goes by the line of the paper's top edge, as it's drawn. At 60° a strip can cross by joining
+  itself from one side and leaving by the other. While the paper glides, the sentence is already
+  about where it will rest.
+
 ## Stars, the saved score and high contrast
 
 - An earned star is solid and an unearned one is hollow, whatever the display's settings.
@@ -137,12 +147,15 @@ it. A *working* is a go at "Work it out".
 
 Dealing a puzzle, marking a segment, judging a prediction and moving the clock on are also proved
 not to panic, if the stack has room for ten folds. Other moves could panic without breaking a proof.
-Nothing is proved about the picture in "Fold your own".
+Nothing is proved about "Fold your own", or about whether paper crosses itself.
 
 The tests go this far:
 
 - Creases and layers are compared with a model that folds piles of paper, for every order of up to
   seven folds. Rotated pictures are compared for every pair of shapes of up to five.
+- A search of every pair of pieces finds no crossing in any puzzle's resting paper. "Fold your own" is
+  compared with it for every order of up to five folds at every angle, for 75 longer strips, and on
+  the page after each of 80 random moves.
 - What links deal, and what's said of each wrong card, are checked over 1,000 links a level. At the
   hard levels, the card that's most like the others has to be right about as often as chance.
 - The shapes, notches, arrows, counts and sentences on the page are read back, and compared with
@@ -189,7 +202,7 @@ can't force the colors or read the page's pixels.
 | Files | What they have |
 |-|-|
 | folding, choices, stages, puzzle, steps, round, progress, way_back, worksheet, marks, layers, working, question | The rules, with their claims |
-| geometry, pose, track, wall, scene, sketch | How the paper bends, and where it lands on the screen |
+| geometry, pose, track, wall, scene, sketch, crossing | How the paper bends, whether it crosses itself, and where it lands on the screen |
 | words, reasons, lessons | The sentences |
 | game, dragon, commands | The page's state and keys |
 | app, and the rest | The views |

@@ -1,8 +1,9 @@
 // The free-folding table's state: any folds that someone likes, shown already opened.
 import math { pi }
+import ./crossing { crosses_itself }
 import ./folding { Turn, most_folds }
 import ./pose { Bend, morph, opened_pose }
-import ./scene { eased }
+import ./scene { eased, opened_track }
 
 const corner_radius = 0.3
 const change_milliseconds = 900.0
@@ -23,6 +24,9 @@ pub live bends = if @progress < 1.0 {
 } else {
   @target
 }
+
+// This is about where the paper comes to rest, since any strip may cross itself on the way there.
+pub live is_impossible = crosses_itself(opened_track(@target).points)
 
 pub live can_fold = @folds.size < most_folds
 

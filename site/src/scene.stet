@@ -40,8 +40,12 @@ pub fn scene_at(strip: Strip, instant: Instant) -> Scene {
 }
 
 // A strip with no snip, which may have a thousand creases, and so spends fewer points on each.
+pub fn opened_track(bends: [Bend]) -> Track {
+  Track(bends, sharpest: if bends.size < 100 { 0.14 } else { 0.8 })
+}
+
 pub fn opened_scene(bends: [Bend]) -> Scene {
-  line = Track(bends, sharpest: if bends.size < 100 { 0.14 } else { 0.8 })
+  line = opened_track(bends)
   camera = Camera.fitting(line.bounds(), frame)
   track = line.seen_by(camera)
   Scene { wall: Wall(track, [], (0.65 * camera.scale).clamp(4.0, 28.0)), track }

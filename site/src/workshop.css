@@ -2,6 +2,11 @@
 .window { height: min(85vw, 70dvh) }
 svg { display: block; width: 100% }
 
+/* An unseen copy keeps this sentence's room, so that nothing moves as it comes and goes. */
+.impossible { display: grid; margin: 0; padding: 0.3rem 1rem 0.6rem; color: var(--fault); font-weight: 600; text-align: center }
+.impossible::before { content: attr(data-room-for); grid-area: 1 / 1; visibility: hidden }
+.impossible span { grid-area: 1 / 1 }
+
 .notebook { gap: 1.5rem }
 .stack { --gap: 0.7rem }
 .stack p { margin: 0 }

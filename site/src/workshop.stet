@@ -6,6 +6,8 @@ import ./paper { Paper, Pin }
 import ./scene { opened_scene }
 import ./timeline { arrow }
 
+const crossing_sentence = "Real paper couldn't lie like this: it would pass through itself."
+
 // A table with no puzzle on it, for seeing what any folds open to.
 pub view Workshop() {
   live scene = opened_scene(dragon.bends)
@@ -26,6 +28,9 @@ pub view Workshop() {
           <Pin at={@scene.track.along(0, 0.0)}/>
         </svg>
       </Zoomable>
+      <p class="impossible" role="status" data-room-for={crossing_sentence}>
+        if dragon.is_impossible { <span>{crossing_sentence}</span> }
+      </p>
     </section>
     <section class="notebook" aria-label="Your folds">
       <Folds/>
