@@ -77,9 +77,9 @@ test "the packet shows its clipped layers" {
 test "the notches all stay at first, and can be shared but not added or lost" {
   tab = open_game(whelp)
   tab.click("Work it out")
-  expect tallies(tab) == ["3 in arm 1", "0 in arm 2"] and counts(tab, 2) == ["3", ""]
+  expect tallies(tab) == ["3 in arm 1", "0 in arm 2"] and counts(tab, 2) == ["×3", ""]
   for _ in 0..5 { tab.press_in("Move a notch to arm 2", "enter") }
   expect tallies(tab) == ["0 in arm 1", "3 in arm 2"] and tab.is_focused("Move a notch to arm 2")
   answer(tab, "left", [1])
-  expect tallies(tab) == ["1 in arm 1", "2 in arm 2"] and counts(tab, 2) == ["1", "2"]
+  expect tallies(tab) == ["1 in arm 1", "2 in arm 2"] and counts(tab, 2) == ["×1", "×2"]
 }

@@ -87,7 +87,7 @@ test "a miss is circled and described, and the working goes on from the real str
   tab.type("Move the paper", "7000")
   expect tab.value("Move the paper") == "5000" and tab.is_disabled("Open fold 2")
   tab.click("Go on")
-  expect compass(tab, ".whole") == "NE" and counts(tab, 2) == ["", "3"]
+  expect compass(tab, ".whole") == "NE" and counts(tab, 2) == ["", "×3"]
   tab.click("Replay")
   wait(10s)
   expect tab.value("Move the paper") == "5000" and tab.count(css(".ring")) == 0

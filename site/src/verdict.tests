@@ -21,15 +21,15 @@ test "a right prediction unfolds a step at a time, with its marks alongside" {
   tab.click("Unfold it")
   wait(1s)
   expect tab.texts(css(".caption")) == ["Fold 3 opens, making 2 arms of 4 layers."]
-  expect counts(tab, 1) == ["3"] and tab.is_disabled("Replay") and tab.is_disabled("Move the paper")
+  expect counts(tab, 1) == ["×3"] and tab.is_disabled("Replay") and tab.is_disabled("Move the paper")
   wait(1200ms)
   expect tab.texts(css(".caption")) == ["Fold 2 opens, making 4 arms of 2 layers."]
-  expect counts(tab, 2) == ["", "3"] and compass(tab, ".inked") == "NE"
+  expect counts(tab, 2) == ["", "×3"] and compass(tab, ".inked") == "NE"
   wait(1400ms)
-  expect counts(tab, 4) == ["", "1", "2", ""] and verdict(tab)[0] == "Unfolding…"
+  expect counts(tab, 4) == ["", "×1", "×2", ""] and verdict(tab)[0] == "Unfolding…"
   wait(2s)
   expect tab.texts(css(".caption")) == ["Fold 1 opens, and all 8 segments are out."]
-  expect counts(tab, 8) == ["", "1", "1", "", "", "1", "", ""]
+  expect counts(tab, 8) == ["", "×1", "×1", "", "", "×1", "", ""]
   expect verdict(tab) == ["You saw it coming", "8 segments and 3 notches, all just where you said."]
   expect tab.count(css(".ring")) == 0 and tab.count(css(".notch")) == 3
   expect tab.count(css(".confetti")) == 1
@@ -267,7 +267,7 @@ test "a right mark and a wrong one in the blamed arm are picked out alike" {
   expect verdict(tab)[0] == "Stopped as fold 2 opened"
   expect verdict(tab)[2] == "Your marks on segments 2 and 7 fold into that arm."
   expect tab.texts(css(".mark")) == ["2", "7"] and tab.texts(css(".suspect")) == ["2", "7"]
-  expect counts(tab, 4) == ["", "2", "1", ""]
+  expect counts(tab, 4) == ["", "×2", "×1", ""]
 }
 
 test "no mark is picked out for a corner, for an arm that has none, or at the last stage" {
