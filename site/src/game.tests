@@ -287,6 +287,7 @@ fn Model.expect_on(self, tab: BrowserTab) {
     expect tab.count(css(".mat .notch")) == @puzzle.snip.layers
   }
 
+  @expect_numbers_on(tab)
   if @status is :working(hand) { hand.expect_on(tab, @puzzle.level.folds) }
   if @status != :predicting { return }
 
@@ -300,6 +301,20 @@ fn Model.expect_on(self, tab: BrowserTab) {
   for mark in @marks {
     expect tab.attribute("Segment {mark + 1}", "aria-checked") == "true"
   }
+}
+
+// Apart from a working's labels for its arms, a bare number in the drawing is the segment of a
+// mark, or of a notch that's been revealed. Any other is a count, and those add up to the notches.
+fn Model.expect_numbers_on(self, tab: BrowserTab) {
+  numbers = tab.texts(css(".sketch text:not(.arm)"))
+  for segment in numbers.filter_map(text => text.to_int()) {
+    is_revealed = @status == :revealed and @puzzle.strip.notches.has(segment - 1)
+    expect @status is not :working(_) and (@marks.has(segment - 1) or is_revealed)
+  }
+
+  counted = numbers.filter_map(text => text.strip_prefix("×")?.to_int()).sum()
+  has_counts = @status != :predicting and not tab.is_visible(css(".legend"))
+  expect counted == if has_counts { @puzzle.snip.layers } else { 0 }
 }
 
 fn Model.heading(self) -> Text? {
