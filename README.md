@@ -78,7 +78,8 @@ Node 22.15 or later to run or test.
 
 ## Which mark was wrong
 
-- While predicting, each mark shows its segment's number.
+- While predicting, each mark shows its segment's number. Wherever the notebook's drawing counts an
+  arm's notches, in an unfolding or a working, it reads "×3", so a count never looks like a mark.
 - When an unfolding blames an arm before the last stage, the marks that fold into it are named and
   picked out, all alike.
 - Once "Show the answer" has opened the strip, the drawing shows right marks, wrong marks and missed

@@ -4,7 +4,7 @@ import ./geometry { Point, path_through }
 import ./marks { Grade, graded }
 import ./paper { Pin }
 import ./ring { Ring }
-import ./sketch { Sketch }
+import ./sketch { Sketch, pitch }
 import ./stages { Strip }
 
 // The prediction at the stage that the real strip has reached. The arms that should be out are
@@ -48,7 +48,7 @@ pub view Comparison(guess: Strip, opened: FoldCount) {
       for arm, count in @counts key arm {
         // A count makes way for a mark that's picked out on the same spot.
         is_taken = game.suspects.has(Size(arm))
-        at = if is_taken { @sketch.beside(arm, 25.0) } else { @sketch.track.middle(arm) }
+        at = if is_taken { @sketch.beside(arm, pitch / 2.0) } else { @sketch.track.middle(arm) }
         if count > 0 { <Count arm={arm} count={count} at={at}/> }
       }
     }
@@ -61,10 +61,11 @@ pub view Comparison(guess: Strip, opened: FoldCount) {
   </svg>
 }
 
+// Its sign and its oblong badge keep a count from being taken for a mark, which has a bare number.
 pub view Count(arm: Size, count: Size, at: Point) {
   <g class="count" data-arm={arm + 1} transform="translate({at.svg()})">
-    <circle r="11"/>
-    <text dy="0.35em">{count}</text>
+    <rect x="-15" y="-11" width="30" height="22" rx="8"/>
+    <text dy="0.35em">"×{count}"</text>
   </g>
 }
 

@@ -21,7 +21,9 @@ test "a right prediction unfolds a step at a time, with its marks alongside" {
   tab.click("Unfold it")
   wait(1s)
   expect tab.texts(css(".caption")) == ["Fold 3 opens, making 2 arms of 4 layers."]
-  expect counts(tab, 1) == ["×3"] and tab.is_disabled("Replay") and tab.is_disabled("Move the paper")
+  expect counts(tab, 1) == ["×3"]
+    and tab.is_disabled("Replay")
+    and tab.is_disabled("Move the paper")
   wait(1200ms)
   expect tab.texts(css(".caption")) == ["Fold 2 opens, making 4 arms of 2 layers."]
   expect counts(tab, 2) == ["", "×3"] and compass(tab, ".inked") == "NE"
