@@ -190,3 +190,28 @@ test "whatever is pressed, the sentence shows just when the paper that's drawn c
 
   expect 20 <= times_said <= 60
 }
+
+fn is_in_view(tab: BrowserTab, selector: Str) -> Bool {
+  (box, window) = (tab.bounding_box(css(selector)), tab.bounding_box(css(".window")))
+  window.x <= box.x <= window.x + window.width - box.width
+    and window.y <= box.y <= window.y + window.height - box.height
+}
+
+test "new folds zoom all the way out, and a new angle doesn't" {
+  set_time_limit(120s)
+  tab = open_workshop()
+  picture = css(".window svg[role=img]")
+  whole = tab.bounding_box(picture)
+  for _ in 0..5 { tab.press_in("Zoom in", "enter") }
+  wait(1s)
+  zoomed = tab.bounding_box(picture)
+  tab.type("Crease angle", "120")
+  wait(1s)
+  expect tab.bounding_box(picture) == zoomed and zoomed.width > 7.0 * whole.width
+  _ = after(tab, "Flat strip")
+  expect tab.bounding_box(picture) == whole
+  _ = after(tab, "Zoom in")
+  expect not is_in_view(tab, ".edge")
+  expect after(tab, "Fold left").0 == "1 fold makes 2 segments."
+  expect is_in_view(tab, ".edge") and is_in_view(tab, ".pin")
+}
