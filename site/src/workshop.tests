@@ -215,3 +215,21 @@ test "new folds zoom all the way out, and a new angle doesn't" {
   expect after(tab, "Fold left").0 == "1 fold makes 2 segments."
   expect is_in_view(tab, ".edge") and is_in_view(tab, ".pin")
 }
+
+// The buttons are read from the page, so one that's added later is tried too. Each is pressed
+// twice, since a pattern's second press leaves the folds as they were.
+test "every button that folds zooms all the way out, and the angle's doesn't" {
+  folds = List.filled_by(8, fold => css(".fold:nth-child({fold + 1})"))
+  for button in folds + open_workshop().texts(css(".notebook button:not(.fold)")) {
+    tab = open_workshop()
+    for _ in 0..2 {
+      tab.click("Zoom in")
+      tab.type("Crease angle", "120")
+      expect tab.is_enabled("Zoom out")
+      tab.click(button)
+      expect tab.is_enabled("Zoom out") == (button == "Right angle")
+    }
+
+    tab.close()
+  }
+}
