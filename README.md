@@ -112,6 +112,8 @@ Node 22.15 or later to run or test.
 - That goes by the line of the paper's top edge, as it's drawn. At 60° a strip can cross by joining
   itself from one side and leaving by the other. While the paper glides, the sentence is already
   about where it will rest.
+- Adding, undoing or reversing a fold, or pressing a pattern or "Flat strip", zooms all the way out.
+  Changing the angle keeps the zoom.
 
 ## Stars, the saved score and high contrast
 

@@ -10,6 +10,9 @@ const change_milliseconds = 900.0
 
 pub var folds: List<Turn> = List.filled(8, Turn.left)
 
+// How often the folds have been set, even to what they were.
+pub var times_refolded = 0
+
 // The angle inside each crease, so that 180 is flat.
 pub var degrees = 90
 
@@ -35,6 +38,7 @@ pub fn open_to(angle: Int) { @degrees = angle }
 pub fn refold(take turns: List<Turn>) {
   @previous = @bends
   @folds = turns
+  @times_refolded += 1
   @progress = if Window.matches_media("(prefers-reduced-motion: reduce)") { 1.0 } else { 0.0 }
 }
 

@@ -1,5 +1,5 @@
 import icons { Icon }
-import extra/zoomable { Zoomable }
+import extra/zoomable { Zoom, Zoomable }
 import ./dragon
 import ./folding { Turn, most_folds, segment_count }
 import ./paper { Paper, Pin }
@@ -12,6 +12,14 @@ const crossing_sentence = "Real paper couldn't lie like this: it would pass thro
 pub view Workshop() {
   live scene = opened_scene(dragon.bends)
   live count = dragon.folds.size
+  var zoom = Zoom()
+
+  // New folds put the paper somewhere else, which may be outside the part that's zoomed in on.
+  task zoom_out {
+    restart on dragon.times_refolded
+
+    @zoom = Zoom()
+  }
 
   <div class="desk workshop">
     <section class="board" aria-label="Your strip">
@@ -22,7 +30,7 @@ pub view Workshop() {
           "{@count.with_noun("fold makes", "folds make")} {segment_count(@count).with_commas()} segments."
         }
       </p>
-      <Zoomable class="window" label="The opened strip" fills={true}>
+      <Zoomable class="window" label="The opened strip" fills={true} zoom={edit @zoom}>
         <svg viewBox="0 0 640 520" role="img" aria-label="The paper strip, seen from above">
           <Paper wall={@scene.wall}/>
           <Pin at={@scene.track.along(0, 0.0)}/>
