@@ -1,0 +1,46 @@
+import test_tabs { BrowserTab, css, in_row, role, wait }
+import ./player { dragon, open_game, predict, unfold, whelp }
+
+with test_tabs
+
+const score_notice = "Your saved score couldn't be read, so it starts again from nothing."
+const link_notice = "That link doesn't name a strip, so here's a new one."
+
+fn notices(tab: BrowserTab) -> List<Text> { tab.texts(css(".alert [role=alert]")) }
+fn score(tab: BrowserTab) -> List<Text> { tab.texts(css(".earned, dd")) }
+
+// The tab has earned a star at Dragon, and this is what it saved.
+fn with_a_star() -> (BrowserTab, Text) {
+  tab = open_game(dragon)
+  predict(tab, "B", [3, 6, 22, 27])
+  unfold(tab)
+  expect score(tab) == ["", "", "", "", "★", "1", "1"]
+  (tab, tab.stored(:local, "progress") else panic("nothing was saved"))
+}
+
+fn open_with_score_cut_short(address: Str) -> BrowserTab {
+  (tab, saved) = with_a_star()
+  tab.store(:local, "progress", saved.first_bytes(30))
+  tab.visit(address)
+  tab
+}
+
+test "a score that can't be read is reported, until a reload after a new one has been saved" {
+  tab = open_with_score_cut_short(whelp)
+  expect notices(tab) == [score_notice] and score(tab) == ["", "", "", "", "", "0", "0"]
+  predict(tab, "D", [2, 3, 6])
+  unfold(tab)
+  tab.click("Fold your own")
+  expect notices(tab) == [score_notice]
+  tab.reload()
+  expect notices(tab).is_empty() and score(tab) == ["", "★", "", "", "", "1", "1"]
+}
+
+test "with a damaged link too, both notices show, and dismissing either leaves the other" {
+  tab = open_with_score_cut_short("/?strip=nonsense")
+  expect notices(tab) == [link_notice, score_notice]
+  (place, left) = each((1, score_notice), (2, link_notice))
+  tab.click(css(".alert:nth-child({place}) button"))
+  expect notices(tab) == [left]
+  expect notices(open_game("/?strip=nonsense", browser: "fresh")) == [link_notice]
+}
