@@ -1,4 +1,4 @@
-import test_tabs { BrowserTab, css, in_row, role, wait }
+import test_tabs { BrowserTab, css, wait }
 import ./player { dragon, open_game, predict, unfold, whelp }
 
 with test_tabs
@@ -43,4 +43,65 @@ test "with a damaged link too, both notices show, and dismissing either leaves t
   tab.click(css(".alert:nth-child({place}) button"))
   expect notices(tab) == [left]
   expect notices(open_game("/?strip=nonsense", browser: "fresh")) == [link_notice]
+}
+
+test "however a score is damaged, it's either all there or reported lost" {
+  set_time_limit(120s)
+  (tab, saved) = with_a_star()
+  whole = score(tab)
+  var texts = List.filled_by(saved.size + 1, size => Text(saved[..size]))
+  texts += ["null", "[]", "{saved}x", "{saved} "]
+  for (part, damaged) in [(`"dragon":1`, `"dragon":4`), (":1,", ":-1,"), ("hatchling", "kitten")] {
+    texts.push(saved.replace(part, damaged))
+  }
+
+  for text in texts {
+    tab.store(:local, "progress", text)
+    tab.reload()
+    is_whole = text.trim() == saved
+    expect score(tab) == if is_whole { whole } else { ["", "", "", "", "", "0", "0"] }
+    expect tab.is_visible(score_notice) == not is_whole
+  }
+}
+
+test "a first visit, or an older score that can be read, gets no notice" {
+  tab = open_game("/")
+  expect notices(tab).is_empty()
+  older = `{"level":"drake","stars":{"whelp":2},"streak":1,"best_streak":4,"last_scored":"whelp-7"}`
+  tab.store(:local, "progress", older)
+  tab.reload()
+  expect notices(tab).is_empty() and score(tab) == ["", "★★", "", "", "", "1", "4"]
+}
+
+test "the notice stays whatever is played, in this tab or another, until it's dismissed" {
+  tab = open_with_score_cut_short(whelp)
+  other = open_game(dragon)
+  other.click("Work it out")
+  for button in [
+    "New strip",
+    "Back to the last strip",
+    "Work it out",
+    "Drake",
+    "Fold your own",
+    "Puzzles",
+  ] {
+    tab.click(button)
+    wait(1m)
+    expect notices(tab) == [score_notice]
+  }
+
+  tab.click("Dismiss")
+  tab.click("New strip")
+  expect notices(tab).is_empty() and notices(other) == [score_notice]
+  expect notices(open_game("/")).is_empty()
+}
+
+test "the notice comes back for as long as no new score has been saved" {
+  tab = open_with_score_cut_short(whelp)
+  tab.click("Dismiss")
+  tab.reload()
+  expect notices(tab) == [score_notice]
+  tab.click(each("Hatchling", "Drake", "Work it out"))
+  tab.reload()
+  expect notices(tab).is_empty()
 }
