@@ -120,6 +120,10 @@ Node 22.15 or later to run or test.
 - An earned star is solid and an unearned one is hollow, whatever the display's settings.
 - With forced colors, as in Windows' contrast themes, the current level and step, the chosen card or
   turn, and an arm's clipped layers are filled with the theme's highlight. Every layer is outlined.
+- If the page opens with a saved score that it can't read, the score starts again from nothing, and
+  isn't repaired. A notice says so, on either tab, until it's dismissed or the page is reloaded. It
+  shows each time that the page opens until a new score is saved, by a first try, a working or a move
+  to a level above Hatchling. A first visit, or an older score that can be read, gets no notice.
 
 ## The rules that it keeps
 
@@ -171,6 +175,7 @@ The tests go this far:
   Whelp strips that differ in the fold that a working asks about, until it has opened.
 - A fold is worked out by keys alone, and a whole Dragon on a 390 by 800 screen. Labels, focus and
   status regions are read back, but no real screen reader has been tried.
+- A saved score is cut short at every length, and has to be either all there or reported lost.
 - test/contrast.mjs reads the page's pixels with forced colors, light and dark. It counts the solid
   stars and the layers, and on five screens checks that every word can be read, and that every choice
   and ring shows. The themes are Chromium's imitations, and Windows itself hasn't been tried.
@@ -214,6 +219,6 @@ The page uses Stet's look, icons, tabs, dialog, toasts, shortcuts, list_keys and
 out tooltips, since only Replay and the arrows that move a notch have no words, and those have
 titles. A working's rows aren't a data table, since each is a picture with two buttons. The puzzle's
 mat isn't zoomable, since its camera follows the paper, and on a phone a drag there should scroll to
-the notebook. The offer to go back and the notice of a damaged link aren't toasts, since they stay
-for a long time and a toast would cover the notebook's corner. The offer doesn't use undo, since it
-holds just one strip, which isn't always the latest.
+the notebook. The offer to go back and the notices of a damaged link or score aren't toasts, since
+they stay for a long time and a toast would cover the notebook's corner. The offer doesn't use undo,
+since it holds just one strip, which isn't always the latest.

@@ -6,9 +6,9 @@ import ./commands
 import ./game
 import ./help { Help }
 import ./levels { Levels }
-import ./link_notice { LinkNotice }
 import ./mat { Mat }
 import ./notebook { Notebook }
+import ./notices { Notices }
 import ./progress
 import ./puzzle
 import ./round
@@ -66,7 +66,7 @@ view Page() {
       </button>
     </header>
     <main>
-      if game.shows_link_notice { <LinkNotice/> }
+      <Notices/>
       <tabs.Panel id="modes">
         match @mode {
           :puzzles => <Puzzles/>

@@ -55,6 +55,11 @@ fn first_puzzle() -> Puzzle {
   from_code(router.query("strip") else "") else random_puzzle(@saved.value.level)
 }
 
+// This is settled as the page opens, so that it outlasts the save that replaces the damaged score.
+pub var shows_score_notice = @saved.is_unreadable
+
+pub fn dismiss_score_notice() { @shows_score_notice = false }
+
 // Someone who follows a damaged link mustn't take a random strip for the one that was shared.
 pub var shows_link_notice = false
 

@@ -101,7 +101,11 @@ test "the notice comes back for as long as no new score has been saved" {
   tab.click("Dismiss")
   tab.reload()
   expect notices(tab) == [score_notice]
-  tab.click(each("Hatchling", "Drake", "Work it out"))
+
+  // A score that starts from nothing is at Hatchling already, so going there saves nothing.
+  (button, saves) = each(("Hatchling", false), ("Drake", true), ("Work it out", true))
+  damaged = tab.stored(:local, "progress")
+  tab.click(button)
   tab.reload()
-  expect notices(tab).is_empty()
+  expect (tab.stored(:local, "progress") != damaged) == saves and notices(tab).is_empty() == saves
 }
