@@ -22,17 +22,6 @@ Node 22.15 or later to run or test.
     stet prove             # proves the claims
     stet release           # writes the site to site/dist
 
-## Questions for the owner
-
-- What should the third wrong card be when both mistakes only make a shape that's on another card?
-  That's about 12% of links at the hard levels. On `drake-12`, B has fold 3 reversed, and swapping
-  folds 3 and 4 then changes nothing. No choice may be another one turned around, so those links keep
-  the third card that they had, with its one mistake.
-- Should the card with both mistakes be able to have any letter? The card that's most like the others
-  is now right 26% or 27% of the time. But the new card is always D, unless D is right, and the right
-  one is usually two slips from it. So taking whichever of A to C isn't one slip from D wins about
-  55% of the time. Moving it would change the letters of the wrong cards that links have to keep.
-
 ## What the owner has decided
 
 - A reload may drop a half-made prediction, the offer to go back, and "Fold your own".
@@ -44,6 +33,9 @@ Node 22.15 or later to run or test.
 - "Turned around" means rotated, from either end, so a mirror image is a fair wrong choice. Two
   choices at Hatchling are fine, and marks are judged by each arm's count.
 - The mat's step buttons may show which way each fold went during a working.
+- A link whose two mistakes would repeat a card keeps its old third card.
+- The cards keep their letters, though the one with both mistakes is always D unless D is right.
+  Telling which cards are one slip from D takes the skill that the game teaches, and links matter more.
 
 ## The wrong cards
 
