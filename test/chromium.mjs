@@ -22,11 +22,13 @@ export async function withChromium(use) {
     stdio: ["ignore", "ignore", "ignore", "pipe", "pipe"],
   });
   const send = connect(chromium);
+  const closed = once(chromium, "close");
+  const open = (address, display) => openTab(send, `http://127.0.0.1:${server.address().port}${address}`, display);
   try {
-    await use((address, display) => openTab(send, `http://127.0.0.1:${server.address().port}${address}`, display));
+    await Promise.race([use(open), closed.then(() => Promise.reject(new Error("Chromium stopped early")))]);
   } finally {
     send("Browser.close");
-    await once(chromium, "close");
+    await closed;
     server.close();
     rmSync(profile, { recursive: true, force: true, maxRetries: 5 });
   }
@@ -132,5 +134,5 @@ async function openTab(sendToBrowser, url, { forced, dark, width, height }) {
   });
   await send("Page.navigate", { url });
   await waitFor(".notebook");
-  return { send, run, waitFor, press, boxes, words, picture };
+  return { run, waitFor, press, boxes, words, picture };
 }
