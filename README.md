@@ -35,7 +35,7 @@ Node 22.15 or later to run or test.
 - The mat's step buttons may show which way each fold went during a working.
 - A link whose two mistakes would repeat a card keeps its old third card.
 - The cards keep their letters, though the one with both mistakes is always D unless D is right.
-  Telling which cards are one slip from D takes the skill that the game teaches, and links matter more.
+  Telling which are one slip from D takes the skill that the game teaches, and links matter more.
 
 ## The wrong cards
 

@@ -34,7 +34,11 @@ pub view Arms(
       count = notches.count(it => it == arm)
 
       // A number that makes room for a count also steps back, to miss the one across from it.
-      place = if count > 0 { @sketch.beside(arm, 24.0, back: 6.0) } else { @sketch.beside(arm, 12.0) }
+      place = if count > 0 {
+        @sketch.beside(arm, 24.0, back: 6.0)
+      } else {
+        @sketch.beside(arm, 12.0)
+      }
       <text class="arm" class.notched={count > 0} x={place.x} y={place.y} dy="0.35em">
         {arm + 1}
       </text>

@@ -45,9 +45,12 @@ pub fn Sketch.view_box(self) -> Text { "{-@width / 2.0} {-@height / 2.0} {@width
 pub fn Sketch.pin(self) -> Point { @track.along(0, 0.0).moved(pi, 0.18 * segment_length) }
 
 // A place for a label, off the middle of a segment. The side alternates, so that a square of the
-// grid never has more than two, and those are across from each other.
+// grid never has more than two, and those are across from each other. The strip runs opposite ways
+// there, so moving both `back` along it takes them apart.
 pub fn Sketch.beside(self, segment: Size, distance: F64, back: F64 = 0.0) -> Point {
   (start, middle) = (@track.along(segment, 0.0), @track.middle(segment))
   heading = (middle.x - start.x).atan2(start.y - middle.y)
-  middle.moved(heading, -back).moved(heading + pi / 2.0, if segment % 2 == 0 { distance } else { -distance })
+  middle
+    .moved(heading, -back)
+    .moved(heading + pi / 2.0, if segment % 2 == 0 { distance } else { -distance })
 }

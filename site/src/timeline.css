@@ -46,6 +46,7 @@ input::-moz-range-thumb { background: var(--paper) }
   .step small { font-size: 0.6rem }
 }
 
+/* With an inherited color, a step that has been disabled goes on looking so in Chromium. */
 @media (forced-colors: active) {
   button { color: ButtonText }
   button:disabled { color: GrayText }
