@@ -1,6 +1,7 @@
 import test_tabs { css }
 import ./player {
-  answer, compass, counts, dragon, open_game, predict, tallies, unfold, verdict, whelp,
+  Score, answer, compass, counts, dragon, open_game, predict, score, tallies, unfold, verdict,
+  whelp,
 }
 
 with test_tabs
@@ -32,7 +33,7 @@ test "Work it out gives up the star at once, even if the page is reloaded" {
   predict(tab, "B", [3, 6, 22, 27])
   unfold(tab)
   expect verdict(tab)[0] == "That's the one"
-  expect tab.texts(css(".earned")) == ["", "★", "", "", ""] and tab.texts(css("dd")) == ["1", "1"]
+  expect score(tab) == Score { stars: [0, 1, 0, 0, 0], streak: 1, best: 1 }
 }
 
 test "it gives up the star in another tab too, and leaves another strip's alone" {
@@ -44,7 +45,7 @@ test "it gives up the star in another tab too, and leaves another strip's alone"
   expect not same.is_visible(warning)
   unfold(same)
   expect verdict(same)[0] == "That's the one" and verdict(other)[0] == "You saw it coming"
-  expect tab.texts(css(".earned")) == ["", "", "", "", "★"] and tab.texts(css("dd")) == ["1", "1"]
+  expect score(tab) == Score { stars: [0, 0, 0, 0, 1], streak: 1, best: 1 }
 }
 
 test "it's offered beside Try again, where there's no star left to give up" {

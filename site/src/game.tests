@@ -3,7 +3,7 @@ import random
 import test_tabs { BrowserTab, css, wait }
 import ./by_hand { ByHand }
 import ./folding { segment_count }
-import ./player { open_game, shared_code, verdict }
+import ./player { Score, open_game, score, shared_code, verdict }
 import ./puzzle { deal }
 import ./stages { Strip, first_contradiction }
 
@@ -35,8 +35,6 @@ type Move =
 
 type Status = predicting | unfolding | stopped | solved | revealed | working(ByHand)
 
-data Score { stars: Int = 0, streak: Int = 0, best: Int = 0 }
-
 // A strip that was left while it was waiting for a prediction, or being worked out.
 data Left { puzzle: Puzzle, status: Status, choice: Size?, marks: List<Size>, tries: Int }
 
@@ -61,6 +59,8 @@ data Model {
   tried: List<Puzzle> = [],
   offer: Left? = none,
 }
+
+fn Model.stars(self) -> Int { @score.stars[Int(@puzzle.level)] }
 
 fn Model.is_ready(self) -> Bool {
   @status == :predicting and @choice is not none and @marks.size == @puzzle.snip.layers
@@ -108,12 +108,9 @@ fn Model.unfold(edit self, tab: BrowserTab) {
   @was_scored = not @tried.has(@puzzle)
   if not @was_scored { return }
   @tried.push(@puzzle)
-  @score = if @stop is none {
-    streak = @score.streak + 1
-    Score { stars: min(@score.stars + 1, 3), streak, best: max(@score.best, streak) }
-  } else {
-    Score { ..@score, streak: 0 }
-  }
+  @score.streak = if @stop is none { @score.streak + 1 } else { 0 }
+  @score.best = max(@score.best, @score.streak)
+  if @stop is none { @score.stars[Int(@puzzle.level)] = min(@stars() + 1, 3) }
 }
 
 fn Model.start_over(edit self, take puzzle: Puzzle) {
@@ -241,14 +238,11 @@ fn Model.play(edit self, tab: BrowserTab, move: Move, edit rng: random.Rng) {
 }
 
 fn Model.expect_on(self, tab: BrowserTab) {
-  Score { stars, streak, best } = @score_on_show
-  earned = Level.all.map(level => "★".repeat(if level == @puzzle.level { stars } else { 0 }))
-  expect tab.texts(css(".earned")) == earned
-  expect tab.texts(css(".stars")) == earned.map(solid => solid + "☆".repeat(3 - solid.char_count()))
+  expect score(tab) == @score_on_show
+  stars = @score_on_show.stars[Int(@puzzle.level)]
   expect (tab.attribute(@puzzle.level.title, "aria-description") else "").ends_with(
     "{stars} of 3 stars"
   )
-  expect tab.texts(css("dd")) == ["{streak}", "{best}"]
 
   time = tab.value("Move the paper").to_int() else panic("the slider has no number")
   expect time <= @latest_time()

@@ -1,12 +1,9 @@
 import clock { FakeRandom }
 import json
 import test_tabs { BrowserTab, css, wait }
-import ./player { open_game, predict, shared_code, unfold, whelp }
+import ./player { Score, open_game, predict, score, shared_code, unfold, whelp }
 
 with test_tabs
-
-fn stars(tab: BrowserTab) -> List<Size> { tab.texts(css(".earned")).map(text => text.char_count()) }
-fn streaks(tab: BrowserTab) -> List<Text> { tab.texts(css("dd")) }
 
 fn solve_whelp(tab: BrowserTab) {
   tab.visit(whelp)
@@ -33,11 +30,11 @@ test "a star is earned once, and isn't shown until the strip has opened" {
   predict(tab, "D", [2, 3, 6])
   tab.click("Unfold it")
   wait(2s)
-  expect stars(tab).sum() == 0 and streaks(tab) == ["0", "0"]
+  expect score(tab) == Score {}
   wait(5s)
-  expect stars(tab) == [0, 1, 0, 0, 0] and streaks(tab) == ["1", "1"]
+  expect score(tab) == Score { stars: [0, 1, 0, 0, 0], streak: 1, best: 1 }
   solve_whelp(tab)
-  expect stars(tab) == [0, 1, 0, 0, 0] and streaks(tab) == ["1", "1"]
+  expect score(tab) == Score { stars: [0, 1, 0, 0, 0], streak: 1, best: 1 }
 }
 
 test "a miss ends the streak even if the player walks away from it" {
@@ -47,7 +44,7 @@ test "a miss ends the streak even if the player walks away from it" {
   predict(tab, "A", [1])
   tab.click("Unfold it")
   tab.click("Drake")
-  expect streaks(tab) == ["0", "1"]
+  expect score(tab) == Score { stars: [0, 1, 0, 0, 0], streak: 0, best: 1 }
   wait(20s)
   expect tab.count(css(".verdict")) == 0 and tab.value("Move the paper") == "5000"
 }
@@ -59,7 +56,7 @@ test "a second try earns nothing" {
   tab.click("Try again")
   tab.click("Shape D")
   unfold(tab)
-  expect stars(tab).sum() == 0 and streaks(tab) == ["0", "0"]
+  expect score(tab) == Score {}
 }
 
 test "three stars, even from different tabs, lead on to the next level" {
@@ -69,7 +66,10 @@ test "three stars, even from different tabs, lead on to the next level" {
   predict(tabs[2], "C", [4, 5, 8])
   for tab in tabs { tab.click("Unfold it") }
   wait(10s)
-  expect stars(tabs[0]) == [0, 3, 0, 0, 0] and streaks(tabs[2]) == ["3", "3"]
+  for tab in tabs {
+    expect score(tab) == Score { stars: [0, 3, 0, 0, 0], streak: 3, best: 3 }
+  }
+
   tabs[2].click("On to Drake")
   expect tabs[2].texts(css("[aria-pressed=true] b")) == ["Drake"]
 }
@@ -78,7 +78,7 @@ test "damaged progress is set aside" {
   tab = open_game("/")
   tab.store(:local, "progress", `{"level":"kitten","stars":{"whelp":9}}`)
   tab.reload()
-  expect stars(tab).sum() == 0 and tab.count(css(".step")) == 5
+  expect tab.count(css(".step")) == 5 and score(tab) == Score {}
 }
 
 test "a second try earns nothing, even if another tab has scored in between" {
@@ -91,7 +91,7 @@ test "a second try earns nothing, even if another tab has scored in between" {
   tab.click("Try again")
   tab.click("Shape D")
   unfold(tab)
-  expect stars(tab) == [1, 0, 0, 0, 0] and streaks(tab) == ["1", "1"]
+  expect score(tab) == Score { stars: [1, 0, 0, 0, 0], streak: 1, best: 1 }
 }
 
 test "a strip whose answer was shown earns nothing later, when its link is opened again" {
@@ -103,7 +103,7 @@ test "a strip whose answer was shown earns nothing later, when its link is opene
   predict(tab, "B", [1])
   unfold(tab)
   solve_whelp(tab)
-  expect stars(tab) == [1, 0, 0, 0, 0] and streaks(tab) == ["1", "1"]
+  expect score(tab) == Score { stars: [1, 0, 0, 0, 0], streak: 1, best: 1 }
 }
 
 // The strips that a new tab deals, as it opens and for New strip. Its luck is always the same.

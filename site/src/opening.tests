@@ -1,8 +1,8 @@
 import test_tabs { BrowserTab, css, wait }
 import ./geometry { Point }
 import ./player {
-  answer, compass, counts, dragon, number, open_fold, open_game, place, predict, tallies, verdict,
-  whelp, work_out,
+  Score, answer, compass, counts, dragon, number, open_fold, open_game, place, predict, score,
+  tallies, verdict, whelp, work_out,
 }
 
 with test_tabs
@@ -48,7 +48,7 @@ test "a whelp is worked out, with each result coming only once its fold has open
     "You got 3 of 3 right. It opens to shape D, with notches in segments 2, 3 and 6.",
   ]
   expect tab.texts(css("#notebook button")) == ["Next strip"] and tab.count(css(".confetti")) == 0
-  expect tab.texts(css(".earned")).join("") == "" and tab.texts(css("dd")) == ["0", "0"]
+  expect score(tab) == Score {}
   tab.click("Next strip")
   expect tab.is_visible("Unfold it") and not tab.is_visible("Back to the last strip")
 }

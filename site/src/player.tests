@@ -1,4 +1,4 @@
-// What page tests do in a player's place.
+// What page tests do in a player's place, and how they read the page back.
 import test_tabs { BrowserTab, css, open_tab, wait }
 import ./geometry { Point }
 
@@ -30,6 +30,22 @@ pub fn unfold(tab: BrowserTab) {
 pub fn shared_code(tab: BrowserTab) -> Text {
   tab.click("Share")
   (tab.copied() else "").cut('=').1 else panic("the link has no strip in it")
+}
+
+// The stars are each level's, from Hatchling up.
+pub data Score { stars: List<Int> = [0, 0, 0, 0, 0], streak: Int = 0, best: Int = 0 }
+
+// The score that's on show. A star only counts if it's solid, and the rest have to be hollow.
+pub fn score(tab: BrowserTab) -> Score {
+  earned = tab.texts(css(".earned"))
+  stars = earned.map(text => text.char_count())
+  expect earned == stars.map(count => "★".repeat(count))
+  expect tab.texts(css(".stars")) == stars.map(count => "★".repeat(count) + "☆".repeat(3 - count))
+
+  figures = tab.texts(css("dd"))
+  [streak, best] = figures.filter_map(text => text.to_int()) else panic("there's no streak or best")
+  expect figures == ["{streak}", "{best}"]
+  Score { stars, streak, best }
 }
 
 pub fn verdict(tab: BrowserTab) -> List<Text> { tab.texts(css(".verdict h2, .verdict p")) }

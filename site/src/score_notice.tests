@@ -1,5 +1,5 @@
 import test_tabs { BrowserTab, css, wait }
-import ./player { dragon, open_game, predict, unfold, whelp }
+import ./player { Score, dragon, open_game, predict, score, unfold, whelp }
 
 with test_tabs
 
@@ -7,14 +7,13 @@ const score_notice = "Your saved score couldn't be read, so it starts again from
 const link_notice = "That link doesn't name a strip, so here's a new one."
 
 fn notices(tab: BrowserTab) -> List<Text> { tab.texts(css(".alert [role=alert]")) }
-fn score(tab: BrowserTab) -> List<Text> { tab.texts(css(".earned, dd")) }
 
 // The tab has earned a star at Dragon, and this is what it saved.
 fn with_a_star() -> (BrowserTab, Text) {
   tab = open_game(dragon)
   predict(tab, "B", [3, 6, 22, 27])
   unfold(tab)
-  expect score(tab) == ["", "", "", "", "★", "1", "1"]
+  expect score(tab) == Score { stars: [0, 0, 0, 0, 1], streak: 1, best: 1 }
   (tab, tab.stored(:local, "progress") else panic("nothing was saved"))
 }
 
@@ -27,13 +26,14 @@ fn open_with_score_cut_short(address: Str) -> BrowserTab {
 
 test "a score that can't be read is reported, until a reload after a new one has been saved" {
   tab = open_with_score_cut_short(whelp)
-  expect notices(tab) == [score_notice] and score(tab) == ["", "", "", "", "", "0", "0"]
+  expect notices(tab) == [score_notice] and score(tab) == Score {}
   predict(tab, "D", [2, 3, 6])
   unfold(tab)
   tab.click("Fold your own")
   expect notices(tab) == [score_notice]
   tab.reload()
-  expect notices(tab).is_empty() and score(tab) == ["", "★", "", "", "", "1", "1"]
+  expect notices(tab).is_empty()
+  expect score(tab) == Score { stars: [0, 1, 0, 0, 0], streak: 1, best: 1 }
 }
 
 test "with a damaged link too, both notices show, and dismissing either leaves the other" {
@@ -59,7 +59,7 @@ test "however a score is damaged, it's either all there or reported lost" {
     tab.store(:local, "progress", text)
     tab.reload()
     is_whole = text.trim() == saved
-    expect score(tab) == if is_whole { whole } else { ["", "", "", "", "", "0", "0"] }
+    expect score(tab) == if is_whole { whole } else { Score {} }
     expect tab.is_visible(score_notice) == not is_whole
   }
 }
@@ -70,7 +70,8 @@ test "a first visit, or an older score that can be read, gets no notice" {
   older = `{"level":"drake","stars":{"whelp":2},"streak":1,"best_streak":4,"last_scored":"whelp-7"}`
   tab.store(:local, "progress", older)
   tab.reload()
-  expect notices(tab).is_empty() and score(tab) == ["", "★★", "", "", "", "1", "4"]
+  expect notices(tab).is_empty()
+  expect score(tab) == Score { stars: [0, 2, 0, 0, 0], streak: 1, best: 4 }
 }
 
 test "the notice stays whatever is played, in this tab or another, until it's dismissed" {

@@ -1,7 +1,7 @@
 import test_tabs { BrowserTab, css, wait }
 import ./geometry { Point }
 import ./player {
-  compass, counts, dragon, number, open_game, place, predict, unfold, verdict, whelp,
+  Score, compass, counts, dragon, number, open_game, place, predict, score, unfold, verdict, whelp,
 }
 
 with test_tabs
@@ -186,7 +186,8 @@ test "beside a card with both mistakes, the others are judged as ever" {
   fresh = open_game(dragon, browser: "fresh")
   predict(fresh, "B", [3, 6, 22, 27])
   unfold(fresh)
-  expect verdict(fresh)[0] == "You saw it coming" and fresh.texts(css(".earned")).join("") == "★"
+  expect verdict(fresh)[0] == "You saw it coming"
+  expect score(fresh) == Score { stars: [0, 0, 0, 0, 1], streak: 1, best: 1 }
 }
 
 test "a third wrong shape that has kept its one mistake is put down to just that" {

@@ -1,7 +1,7 @@
 import test_tabs { BrowserTab, css, wait }
 import ./player {
-  answer, dragon, open_fold, open_game, predict, shared_code, tallies, unfold, verdict, whelp,
-  work_out,
+  Score, answer, dragon, open_fold, open_game, predict, score, shared_code, tallies, unfold,
+  verdict, whelp, work_out,
 }
 import ./puzzle { deal }
 
@@ -92,7 +92,8 @@ test "a strip that's left by a slip comes back as it was, and still scores" with
   expect tab.is_focused(css("#notebook")) and shared_code(tab) == "dragon-1"
   tab.click("Segment 27")
   unfold(tab)
-  expect verdict(tab)[0] == "You saw it coming" and tab.texts(css("dd")) == ["1", "1"]
+  expect verdict(tab)[0] == "You saw it coming"
+  expect score(tab) == Score { stars: [0, 0, 0, 0, 1], streak: 1, best: 1 }
 }
 
 test "N, B and N again loses no marks" with test_tabs {
@@ -162,7 +163,7 @@ test "a second try is still a second try after going back" with test_tabs {
   for button in [offer, "Segment 7", "Segment 6"] { tab.click(button) }
   unfold(tab)
   expect verdict(tab)[0] == "That's the one"
-  expect tab.texts(css(".earned")).join("") == "" and tab.texts(css("dd")) == ["0", "0"]
+  expect score(tab) == Score {}
   tab.click("Next strip")
   expect not tab.is_visible(offer)
 }
@@ -193,7 +194,7 @@ test "a strip that another tab has tried in the meantime gets no new first try" 
   unfold(other)
   tab.click(offer)
   unfold(tab)
-  expect verdict(tab)[0] == "That's the one" and tab.texts(css("dd")) == ["0", "0"]
+  expect verdict(tab)[0] == "That's the one" and score(tab) == Score {}
 }
 
 test "the offer is in sight after a slip, and covers nothing, on a phone too" with test_tabs {
