@@ -20,10 +20,6 @@ test "a count has a times sign, and a mark has its bare number" {
   expect counts(tab, 2) == ["×3", "×1"]
 }
 
-fn overlap(a: BoundingBox, b: BoundingBox) -> Bool {
-  a.x < b.x + b.width and b.x < a.x + a.width and a.y < b.y + b.height and b.y < a.y + a.height
-}
-
 // Digits fill only the middle two thirds of a line's height.
 fn digits_in(line: BoundingBox) -> BoundingBox {
   BoundingBox { ..line, y: line.y + line.height / 6.0, height: line.height * 2.0 / 3.0 }
@@ -37,7 +33,7 @@ fn expect_legible(tab: BrowserTab) {
   }
 
   numbers = tab.bounding_boxes(css(".sketch text")).map(line => digits_in(line))
-  for box in numbers + badges { expect numbers.count(other => overlap(box, other)) == 1 }
+  for box in numbers + badges { expect numbers.count(other => box.overlaps(other)) == 1 }
   expect not tab.overflows_horizontally(css("html"))
 }
 

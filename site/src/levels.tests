@@ -1,7 +1,7 @@
 import clock { FakeRandom }
 import json
 import test_tabs { BrowserTab, css, wait }
-import ./player { Score, open_game, predict, score, shared_code, unfold, whelp }
+import ./player { Score, level_on, open_game, predict, score, shared_code, unfold, whelp }
 
 with test_tabs
 
@@ -22,7 +22,7 @@ test "each level deals as many folds as it says, and is remembered" {
   }
 
   tab.reload()
-  expect tab.texts(css("[aria-pressed=true] b")) == ["Wyvern"]
+  expect level_on(tab) == ["Wyvern"]
 }
 
 test "a star is earned once, and isn't shown until the strip has opened" {
@@ -71,7 +71,7 @@ test "three stars, even from different tabs, lead on to the next level" {
   }
 
   tabs[2].click("On to Drake")
-  expect tabs[2].texts(css("[aria-pressed=true] b")) == ["Drake"]
+  expect level_on(tabs[2]) == ["Drake"]
 }
 
 test "damaged progress is set aside" {

@@ -1,15 +1,9 @@
 import random
 import test_tabs { BrowserTab, css }
-import ./player { compass, open_game, place, predict, whelp }
+import ./player { compass, marked, open_game, place, predict, whelp }
 import ./sketch { pitch }
 
 with test_tabs
-
-fn marked(tab: BrowserTab) -> List<Int> {
-  [1, 2, 3, 4, 5, 6, 7, 8].filter(
-    segment => tab.attribute("Segment {segment}", "aria-checked") == "true"
-  )
-}
 
 // All that the notebook says, and which shape and segments are picked in it.
 fn notebook(tab: BrowserTab) -> (List<Text>, List<Int>, List<Int>) {

@@ -1,7 +1,6 @@
 import test_tabs { BrowserTab, css, wait }
-import ./geometry { Point }
 import ./player {
-  Score, answer, compass, counts, dragon, number, open_fold, open_game, place, predict, score,
+  Score, answer, compass, counts, dragon, open_fold, open_game, place, predict, ring_in, score,
   tallies, verdict, whelp, work_out,
 }
 
@@ -70,10 +69,6 @@ test "a dragon is worked out, and each question shows the real strip's layers" {
     == "You got 5 of 5 right. It opens to shape B, with notches in segments 3, 6, 22 and 27."
 }
 
-fn ring(tab: BrowserTab) -> Point {
-  Point { x: number(tab, ".sketch .ring", "cx"), y: number(tab, ".sketch .ring", "cy") }
-}
-
 test "a miss is circled and described, and the working goes on from the real strip" {
   tab = begin(whelp)
   open_fold(tab, "left", [])
@@ -83,7 +78,8 @@ test "a miss is circled and described, and the working goes on from the real str
   ]
 
   // The answer goes north and then west, so its corner is at the top right.
-  expect tab.count(css(".mat .ring")) == 1 and ring(tab).x > 60.0 and ring(tab).y < -60.0
+  ring = ring_in(tab, ".sketch")
+  expect tab.count(css(".mat .ring")) == 1 and ring.x > 60.0 and ring.y < -60.0
   tab.type("Move the paper", "7000")
   expect tab.value("Move the paper") == "5000" and tab.is_disabled("Open fold 2")
   tab.click("Go on")
@@ -96,7 +92,7 @@ test "a miss is circled and described, and the working goes on from the real str
     "Not quite",
     "The shape holds so far, but the circled arm, arm 2, has 1 notch. You put 2 notches there.",
   ]
-  expect ring(tab).distance_to(place(tab, css(".count[data-arm='2']"))) < 0.1
+  expect ring_in(tab, ".sketch").distance_to(place(tab, css(".count[data-arm='2']"))) < 0.1
   tab.click("Go on")
   open_fold(tab, "right", [6])
   expect verdict(tab)[3].starts_with("You got 1 of 3 right.")

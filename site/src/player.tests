@@ -48,13 +48,26 @@ pub fn score(tab: BrowserTab) -> Score {
   Score { stars, streak, best }
 }
 
+pub fn level_on(tab: BrowserTab) -> List<Text> { tab.texts(css("[aria-pressed=true] b")) }
+
+// The numbers of the segments that are marked, from the pin.
+pub fn marked(tab: BrowserTab) -> List<Int> {
+  List
+    .filled_by(tab.count(css(".segment")), segment => segment + 1)
+    .filter(segment => tab.attribute("Segment {segment}", "aria-checked") == "true")
+}
+
 pub fn verdict(tab: BrowserTab) -> List<Text> { tab.texts(css(".verdict h2, .verdict p")) }
+
+// The x and the y of each point on an SVG path.
+pub fn numbers_in(path: Str) -> List<F64> {
+  path[1..].replace(",", " ").words().list().filter_map(word => word.to_float())
+}
 
 // Reads a drawn line back as the compass directions of its straight parts, which are much longer
 // than the pieces of its corners.
 pub fn compass(tab: BrowserTab, selector: Str) -> Text {
-  path = tab.attribute(css(selector), "d") else panic("{selector} isn't a path")
-  numbers = path[1..].replace(",", " ").words().list().filter_map(word => word.to_float())
+  numbers = numbers_in(tab.attribute(css(selector), "d") else panic("{selector} isn't a path"))
   var letters = ""
   for i in 2..numbers.size by 2 {
     (dx, dy) = (numbers[i] - numbers[i - 2], numbers[i + 1] - numbers[i - 1])
@@ -111,6 +124,12 @@ pub fn counts(tab: BrowserTab, arms: Int) -> List<Text> {
   List.filled_by(arms, arm => tab.texts(css(".count[data-arm='{arm + 1}']")).join(""))
 }
 
-pub fn number(tab: BrowserTab, selector: Str, name: Str) -> F64 {
+// The center of the ring that's drawn in ".mat" or in ".sketch".
+pub fn ring_in(tab: BrowserTab, drawing: Str) -> Point {
+  ring = "{drawing} .ring"
+  Point { x: number(tab, ring, "cx"), y: number(tab, ring, "cy") }
+}
+
+fn number(tab: BrowserTab, selector: Str, name: Str) -> F64 {
   (tab.attribute(css(selector), name) else "").to_float() else panic("{selector} has no {name}")
 }

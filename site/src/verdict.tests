@@ -1,7 +1,6 @@
 import test_tabs { BrowserTab, css, wait }
-import ./geometry { Point }
 import ./player {
-  Score, compass, counts, dragon, number, open_game, place, predict, score, unfold, verdict, whelp,
+  Score, compass, counts, dragon, open_game, place, predict, ring_in, score, unfold, verdict, whelp,
 }
 
 with test_tabs
@@ -95,11 +94,10 @@ test "the ring is drawn round the corner that the verdict speaks of" {
   unfold(tab)
 
   // The real strip goes north, east, north and west, so its second corner is at the bottom right.
-  expect number(tab, ".mat .ring", "cx") > 360.0 and number(tab, ".mat .ring", "cy") > 260.0
+  expect ring_in(tab, ".mat").x > 360.0 and ring_in(tab, ".mat").y > 260.0
 
   // Shape A spans two squares each way, and its second corner is at the top, in the middle.
-  expect number(tab, ".sketch .ring", "cx").abs() < 6.0
-    and number(tab, ".sketch .ring", "cy") < -60.0
+  expect ring_in(tab, ".sketch").x.abs() < 6.0 and ring_in(tab, ".sketch").y < -60.0
 }
 
 test "a mark with no notch under it is circled, just where it was made" {
@@ -110,11 +108,10 @@ test "a mark with no notch under it is circled, just where it was made" {
   expect verdict(tab)[1]
     == "Your shape is right, but you marked the circled segment, and it has no notch."
   expect [1, 4, 5].map(arm => place(tab, css(".count[data-arm='{arm}']"))) == spots
-  ring = Point { x: number(tab, ".sketch .ring", "cx"), y: number(tab, ".sketch .ring", "cy") }
-  expect ring.distance_to(spots[0]) < 0.1
+  expect ring_in(tab, ".sketch").distance_to(spots[0]) < 0.1
 
   // On the mat, the first segment runs straight up from the pin.
-  expect number(tab, ".mat .ring", "cx").is_near(place(tab, css(".mat .pin")).x, 0.1)
+  expect ring_in(tab, ".mat").x.is_near(place(tab, css(".mat .pin")).x, 0.1)
 }
 
 test "the prediction shows the player's own marks, and not where the notches really are" {

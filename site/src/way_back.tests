@@ -1,7 +1,7 @@
-import test_tabs { BrowserTab, css, wait }
+import test_tabs { css, wait }
 import ./player {
-  Score, answer, dragon, open_fold, open_game, predict, score, shared_code, tallies, unfold,
-  verdict, whelp, work_out,
+  Score, answer, dragon, level_on, marked, open_fold, open_game, predict, score, shared_code,
+  tallies, unfold, verdict, whelp, work_out,
 }
 import ./puzzle { deal }
 
@@ -72,14 +72,6 @@ test "a working is offered until its last fold has opened" {
     }
   }
 }
-
-fn marked(tab: BrowserTab) -> List<Int> {
-  List
-    .filled_by(tab.count(css(".segment")), segment => segment + 1)
-    .filter(segment => tab.attribute("Segment {segment}", "aria-checked") == "true")
-}
-
-fn level_on(tab: BrowserTab) -> List<Text> { tab.texts(css("[aria-pressed=true] b")) }
 
 test "a strip that's left by a slip comes back as it was, and still scores" with test_tabs {
   tab = open_game(dragon)

@@ -2,7 +2,7 @@ import random
 import test_tabs { BrowserTab, css, wait }
 import ./helpers { turns }
 import ./pairwise { is_impossible, resting_pose }
-import ./player { arrow_on, compass, open_game, predict, verdict, whelp }
+import ./player { arrow_on, compass, numbers_in, open_game, predict, verdict, whelp }
 
 with test_tabs
 
@@ -158,10 +158,6 @@ fn refold_at_random(tab: BrowserTab, edit rng: random.Rng) {
 
 fn folds_on(tab: BrowserTab) -> List<Turn> {
   turns(tab.texts(css(".fold small")).map(name => name.first_bytes(1).upper_ascii()).join(""))
-}
-
-fn numbers_in(path: Str) -> List<F64> {
-  path[1..].replace(",", " ").words().list().filter_map(word => word.to_float())
 }
 
 test "whatever is pressed, the sentence shows just when the paper that's drawn crosses itself" {
