@@ -1,4 +1,5 @@
-// A plain model of a working, from the ticket's words. It splits piles of paper, as hands would.
+// A plain model of a working, by the rules in README.md. It splits piles of paper, as hands would,
+// and stays apart from working.stet and layers.stet so that it can check them.
 import test_tabs { BrowserTab, css }
 import ./folding { Turn }
 import ./player { tallies }
@@ -8,7 +9,7 @@ pub data ByHand {
   // The folds that are still closed, and for each arm, whether each of its layers is clipped.
   folds: List<Turn>,
   arms: List<List<Bool>>,
-  status: Stage = :asking,
+  status: FoldStatus = :asking,
   turn: Turn? = none,
 
   // How many notches the player has moved out of each arm.
@@ -16,7 +17,8 @@ pub data ByHand {
   right_before: Int = 0,
 }
 
-pub type Stage = asking | opening | checked
+// How far the fold in question has got.
+pub type FoldStatus = asking | opening | checked
 
 pub fn ByHand.new(puzzle: Puzzle) -> ByHand {
   (skipped, layers) = (puzzle.snip.skipped, puzzle.snip.layers)

@@ -70,6 +70,10 @@ fn Model.is_opening(self) -> Bool {
   @status == :unfolding or (@status is :working(hand) and hand.status == :opening)
 }
 
+fn Model.is_missed(self) -> Bool {
+  @status is :working(hand) and hand.status == :checked and not hand.is_right()
+}
+
 fn Model.latest_time(self) -> Int {
   folds = @puzzle.level.folds
   opened = match @status {
@@ -238,53 +242,76 @@ fn Model.play(edit self, tab: BrowserTab, move: Move, edit rng: random.Rng) {
 }
 
 fn Model.expect_on(self, tab: BrowserTab) {
-  expect score(tab) == @score_on_show
-  stars = @score_on_show.stars[Int(@puzzle.level)]
-  expect (tab.attribute(@puzzle.level.title, "aria-description") else "").ends_with(
-    "{stars} of 3 stars"
-  )
+  @expect_score_on(tab)
+  @expect_paper_on(tab)
+  @expect_rings_on(tab)
+  @expect_buttons_on(tab)
+  @expect_verdict_on(tab)
+  @expect_numbers_on(tab)
+  if @status == :predicting { @expect_prediction_on(tab) }
+  if @status is :working(hand) { hand.expect_on(tab, @puzzle.level.folds) }
+}
 
-  time = tab.value("Move the paper").to_int() else panic("the slider has no number")
+fn Model.expect_score_on(self, tab: BrowserTab) {
+  expect score(tab) == @score_on_show
+  description = tab.attribute(@puzzle.level.title, "aria-description") else ""
+  expect description.ends_with("{@score_on_show.stars[Int(@puzzle.level)]} of 3 stars")
+}
+
+fn time_on(tab: BrowserTab) -> Int {
+  tab.value("Move the paper").to_int() else panic("the slider has no number")
+}
+
+fn Model.expect_paper_on(self, tab: BrowserTab) {
+  time = time_on(tab)
   expect time <= @latest_time()
+
+  // Once they're cut, the notches are there at every stage.
+  if time >= 1000 * (@puzzle.level.folds + 1) {
+    expect tab.count(css(".mat .notch")) == @puzzle.snip.layers
+  }
+}
+
+fn Model.expect_rings_on(self, tab: BrowserTab) {
+  time = time_on(tab)
   is_circled = @status is :unfolding | :stopped | :solved | :revealed
     and @stop is some(opened)
     and time == 1000 * (@puzzle.level.folds + 1 + opened)
 
   // A working's miss stays circled in the notebook, even if the paper is moved back.
-  is_missed = @status is :working(work) and work.status == :checked and not work.is_right()
-  rings = if is_circled or (is_missed and time == @latest_time()) {
+  rings = if is_circled or (@is_missed() and time == @latest_time()) {
     2
-  } else if is_missed {
+  } else if @is_missed() {
     1
   } else {
     0
   }
 
   expect tab.count(css(".ring")) == rings
+}
+
+fn Model.expect_buttons_on(self, tab: BrowserTab) {
   expect tab.is_visible("Work it out") == (@status is :predicting | :stopped)
   has_star_to_lose = @status == :predicting and not @tried.has(@puzzle)
   expect tab.is_visible("This gives up the strip's star.") == has_star_to_lose
   expect tab.is_visible("Show the answer") == (@status == :stopped)
   expect tab.is_visible("Back to the last strip") == (@offer is not none)
+  may_move_up = @status == :solved and @stars() == 3 and @puzzle.level != :dragon
+  expect tab.texts(css(".verdict button")).any(label => label.starts_with("On to")) == may_move_up
+}
+
+fn Model.expect_verdict_on(self, tab: BrowserTab) {
   expect verdict(tab).first() == @heading()
 
   // Neither a color nor confetti gives the verdict away before it's spoken.
   is_green = @status == :solved or @heading() == "Right"
+  is_red = @status == :stopped or @is_missed()
   expect tab.count(css(".confetti")) == if @status == :solved { 1 } else { 0 }
   expect tab.count(css(".verdict.solved")) == if is_green { 1 } else { 0 }
-  expect tab.count(css(".verdict.stopped")) == if @status == :stopped or is_missed { 1 } else { 0 }
-  may_move_up = @status == :solved and stars == 3 and @puzzle.level != :dragon
-  expect tab.texts(css(".verdict button")).any(label => label.starts_with("On to")) == may_move_up
+  expect tab.count(css(".verdict.stopped")) == if is_red { 1 } else { 0 }
+}
 
-  // Once they're cut, the notches are there at every stage.
-  if time >= 1000 * (@puzzle.level.folds + 1) {
-    expect tab.count(css(".mat .notch")) == @puzzle.snip.layers
-  }
-
-  @expect_numbers_on(tab)
-  if @status is :working(hand) { hand.expect_on(tab, @puzzle.level.folds) }
-  if @status != :predicting { return }
-
+fn Model.expect_prediction_on(self, tab: BrowserTab) {
   expect tab.is_enabled("Unfold it") == @is_ready()
   expect tab.count(css("input:checked")) == if @choice is none { 0 } else { 1 }
   if @choice is some(choice) {

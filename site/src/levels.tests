@@ -74,13 +74,6 @@ test "three stars, even from different tabs, lead on to the next level" {
   expect level_on(tabs[2]) == ["Drake"]
 }
 
-test "damaged progress is set aside" {
-  tab = open_game("/")
-  tab.store(:local, "progress", `{"level":"kitten","stars":{"whelp":9}}`)
-  tab.reload()
-  expect tab.count(css(".step")) == 5 and score(tab) == Score {}
-}
-
 test "a second try earns nothing, even if another tab has scored in between" {
   tab = open_game(whelp)
   predict(tab, "A", [2, 3, 6])

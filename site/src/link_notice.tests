@@ -27,6 +27,11 @@ test "a good link, or an address with no strip, gets no notice and is left as it
   expect not tab.is_visible(notice) and tab.address() == address
 }
 
+test "a link that names no strip gets an easy one" {
+  tab = open_game("/?strip=kitten-x")
+  expect tab.count(css(".step")) == 5
+}
+
 test "a damaged link deals at the saved level, and keeps the rest of its address" {
   tab = open_game("/")
   tab.click("Wyvern")

@@ -57,11 +57,6 @@ test "neither the buttons nor the slider can open the packet early" {
   expect tab.value("Move the paper") == "1500" and tab.count(css(".notch")) == 0
 }
 
-test "a link that names no strip gets an easy one" {
-  tab = open_game("/?strip=kitten-x")
-  expect tab.count(css(".step")) == 5
-}
-
 test "the scissors come from the side that they clip" {
   for (address, is_from_left) in [(whelp, false), ("/?strip=whelp-4", true)] {
     tab = open_game(address)

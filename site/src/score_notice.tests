@@ -24,6 +24,13 @@ fn open_with_score_cut_short(address: Str) -> BrowserTab {
   tab
 }
 
+test "a damaged score is set aside, and play starts again at Hatchling" {
+  tab = open_game("/")
+  tab.store(:local, "progress", `{"level":"kitten","stars":{"whelp":9}}`)
+  tab.reload()
+  expect tab.count(css(".step")) == 5 and score(tab) == Score {}
+}
+
 test "a score that can't be read is reported, until a reload after a new one has been saved" {
   tab = open_with_score_cut_short(whelp)
   expect notices(tab) == [score_notice] and score(tab) == Score {}
