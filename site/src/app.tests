@@ -1,5 +1,5 @@
 import test_tabs { BrowserTab, css, open_tab, role, wait }
-import ./player { answer, dragon, open_game, predict, unfold, verdict, whelp, work_out }
+import ./player { answer, dragon, hatchling, open_game, predict, unfold, verdict, whelp, work_out }
 import ./puzzle { Level }
 
 with test_tabs
@@ -29,6 +29,14 @@ test "the help leaves a half-made prediction alone" {
   expect tab.count(role(:dialog)) == 1 and tab.has_text(role(:dialog), "Work it out")
   tab.click("Got it")
   expect tab.count(role(:dialog)) == 0 and tab.is_visible("Mark 2 more segments.")
+}
+
+test "the help lists a key for each shape that the level has" {
+  (address, shapes) = each((hatchling, "A B"), (dragon, "A B C D"))
+  tab = open_game(address)
+  for button in ["How to play", "Keys"] { tab.click(button) }
+  choosing = shapes.words().list().map(shape => "Choose shape {shape}")
+  expect tab.texts(css(".help dt")) == choosing + ["Unfold it", "Replay", "New strip"]
 }
 
 test "a shared link gives a friend the same strip" {

@@ -1,7 +1,9 @@
 import clock { FakeRandom }
 import json
 import test_tabs { BrowserTab, css, wait }
-import ./player { Score, level_on, open_game, predict, score, shared_code, unfold, whelp }
+import ./player {
+  Score, hatchling, level_on, open_game, predict, score, shared_code, unfold, whelp,
+}
 
 with test_tabs
 
@@ -40,7 +42,7 @@ test "a star is earned once, and isn't shown until the strip has opened" {
 test "a miss ends the streak even if the player walks away from it" {
   tab = open_game(whelp)
   solve_whelp(tab)
-  tab.visit("/?strip=hatchling-1")
+  tab.visit(hatchling)
   predict(tab, "A", [1])
   tab.click("Unfold it")
   tab.click("Drake")
@@ -78,7 +80,7 @@ test "a second try earns nothing, even if another tab has scored in between" {
   tab = open_game(whelp)
   predict(tab, "A", [2, 3, 6])
   unfold(tab)
-  other = open_game("/?strip=hatchling-1")
+  other = open_game(hatchling)
   predict(other, "B", [1])
   unfold(other)
   tab.click("Try again")
@@ -92,7 +94,7 @@ test "a strip whose answer was shown earns nothing later, when its link is opene
   predict(tab, "A", [2, 3, 6])
   unfold(tab)
   tab.click("Show the answer")
-  tab.visit("/?strip=hatchling-1")
+  tab.visit(hatchling)
   predict(tab, "B", [1])
   unfold(tab)
   solve_whelp(tab)

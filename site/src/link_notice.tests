@@ -1,5 +1,5 @@
 import test_tabs { css, wait }
-import ./player { open_game, predict, shared_code, unfold }
+import ./player { Score, open_game, predict, score, shared_code, unfold, verdict, whelp }
 
 with test_tabs
 
@@ -25,6 +25,21 @@ test "a good link, or an address with no strip, gets no notice and is left as it
   address = each("/?strip=drake-3", "/", "/?stripe=drake-3.")
   tab = open_game(address)
   expect not tab.is_visible(notice) and tab.address() == address
+}
+
+test "a number with zeros in front names the same strip, which still has just one first try" {
+  tab = open_game("/?strip=whelp-002")
+  expect not tab.is_visible(notice)
+  tab.click("Share")
+  expect (tab.copied() else "").ends_with("?strip=whelp-2")
+  predict(tab, "D", [2, 3, 6])
+  unfold(tab)
+  expect verdict(tab)[0] == "You saw it coming"
+  tab.visit(whelp)
+  predict(tab, "D", [2, 3, 6])
+  unfold(tab)
+  expect verdict(tab)[0] == "That's the one"
+  expect score(tab) == Score { stars: [0, 1, 0, 0, 0], streak: 1, best: 1 }
 }
 
 test "a link that names no strip gets an easy one" {

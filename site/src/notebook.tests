@@ -1,6 +1,6 @@
 import random
 import test_tabs { BrowserTab, css }
-import ./player { compass, marked, open_game, place, predict, whelp }
+import ./player { compass, hatchling, marked, open_game, place, predict, whelp }
 import ./sketch { pitch }
 
 with test_tabs
@@ -118,7 +118,7 @@ test "the arrows start from the card that a letter chose" {
 
 // Hatchling has no shapes C and D, so there those keys do nothing.
 test "whatever letters and arrows are pressed on the cards, the focus is on the chosen one" {
-  (address, cards) = each((whelp, 4), ("/?strip=hatchling-1", 2))
+  (address, cards) = each((whelp, 4), (hatchling, 2))
   tab = open_game(address)
   tab.click("Shape A")
   var chosen = 0, rng = random.new(cards)

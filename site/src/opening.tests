@@ -1,7 +1,7 @@
 import test_tabs { BrowserTab, css, wait }
 import ./player {
-  Score, answer, compass, counts, dragon, open_fold, open_game, place, predict, ring_in, score,
-  tallies, verdict, whelp, work_out,
+  Score, answer, compass, counts, dragon, hatchling, open_fold, open_game, place, predict, ring_in,
+  score, tallies, verdict, whelp, work_out,
 }
 
 with test_tabs
@@ -14,6 +14,17 @@ fn begin(address: Str) -> BrowserTab {
 
 fn bundles(tab: BrowserTab) -> List<Text> {
   tab.texts(css(".bundle p")).map(text => text.replace(" clipped", ""))
+}
+
+test "a hatchling is worked out, and its drawing is named for a screen reader" {
+  tab = begin(hatchling)
+  expect tab.attribute(css(".sketch"), "aria-label") == "1 arm."
+  tab.click("Turn right")
+  expect tab.attribute(css(".sketch"), "aria-label") == "2 arms. From the pin, it turns right."
+  work_out(tab, "right", [])
+  open_fold(tab, "right", [])
+  expect verdict(tab)[3..]
+    == ["You got 2 of 2 right. It opens to shape B, with a notch in segment 1."]
 }
 
 test "a whelp is worked out, with each result coming only once its fold has opened" {

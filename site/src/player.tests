@@ -2,7 +2,10 @@
 import test_tabs { BrowserTab, css, open_tab, wait }
 import ./geometry { Point }
 
-// This strip is folded right, left and right. It opens to shape D, with notches in segments 2, 3
+// This strip opens to shape B, with a notch in segment 1.
+pub const hatchling = "/?strip=hatchling-1"
+
+// This one is folded right, left and right. It opens to shape D, with notches in segments 2, 3
 // and 6. Shape A has fold 2 reversed, B has folds 2 and 3 swapped, and C has fold 3 reversed.
 pub const whelp = "/?strip=whelp-2"
 

@@ -1,6 +1,7 @@
 import test_tabs { BrowserTab, css, wait }
 import ./player {
-  Score, compass, counts, dragon, open_game, place, predict, ring_in, score, unfold, verdict, whelp,
+  Score, compass, counts, dragon, hatchling, open_game, place, predict, ring_in, score, unfold,
+  verdict, whelp,
 }
 
 with test_tabs
@@ -35,6 +36,16 @@ test "a right prediction unfolds a step at a time, with its marks alongside" {
   expect tab.count(css(".ring")) == 0 and tab.count(css(".notch")) == 3
   expect tab.count(css(".confetti")) == 1
   expect compass(tab, ".shadow path:first-child") == "NENWNESE"
+}
+
+test "a strip with one notch asks for one mark, and speaks of one notch" {
+  tab = open_game(hatchling)
+  tab.click("Shape B")
+  expect tab.has_text(css("#notebook h2"), "Where will the notch land?")
+  expect tab.is_visible("Mark 1 segment.")
+  tab.click("Segment 1")
+  unfold(tab)
+  expect verdict(tab) == ["You saw it coming", "4 segments and 1 notch, all just where you said."]
 }
 
 test "a wrong shape stops the strip at the fold that shows it up" {
@@ -317,4 +328,19 @@ test "marks on a wrong shape are graded by their segments' numbers" {
   wait(5s)
   expect grades(tab) == [["2", "3", "6"], [], []]
   expect verdict(tab)[2] == "Your marks on segments 2, 3 and 6 are right."
+}
+
+test "with the right shape and no right mark, the answer speaks of neither" {
+  tab = open_game(whelp)
+  predict(tab, "D", [1, 4, 8])
+  unfold(tab)
+  expect verdict(tab)[0] == "Stopped as fold 3 opened"
+  expect verdict(tab)[2..] == ["Your marks on segments 1, 4 and 8 fold into that arm."]
+  tab.click("Show the answer")
+  wait(5s)
+  expect verdict(tab) == [
+    "It opens to shape D",
+    "Counting from the pin, the notches are in segments 2, 3 and 6.",
+    "Your marks on segments 1, 4 and 8 are wrong. You missed segments 2, 3 and 6.",
+  ]
 }

@@ -222,6 +222,20 @@ test "a working that's left comes back at the same opening, with its answers" wi
   expect verdict(tab)[3].starts_with("You got 5 of 5 right.")
 }
 
+test "a fold that's left while it's opening goes on from there when it comes back" with test_tabs {
+  tab = open_game(whelp)
+  tab.click("Work it out")
+  answer(tab, "right", [2, 2, 2])
+  tab.click("Open it")
+  wait(600ms)
+  tab.click("New strip")
+  wait(5s)
+  tab.click(offer)
+  expect verdict(tab) == ["Opening fold 3…"]
+  wait(2s)
+  expect verdict(tab)[0] == "Right" and verdict(tab)[2] == "Now arm 2 has 3 notches."
+}
+
 test "Work it out on a newer strip ends the offer" with test_tabs {
   tab = open_game(dragon)
   tab.press("n")

@@ -70,6 +70,42 @@ test "a puzzle waits while the player is away, and doesn't hear its keys" {
   expect verdict(tab)[0] == "You saw it coming"
 }
 
+test "the folds and the angle outlast a visit to the puzzles, but not a reload" {
+  tab = open_workshop()
+  expect_as_it_opens(tab)
+  tab.click("Reverse fold 3, now left")
+  tab.type("Crease angle", "120")
+  tab.click("Zoom in")
+  expect tab.is_enabled("Zoom out")
+  for button in ["Puzzles", "Drake", "Fold your own"] { tab.click(button) }
+  expect folds_on(tab) == turns("LLRLLLLL") and tab.value("Crease angle") == "120"
+  expect tab.is_disabled("Zoom out")
+  tab.reload()
+  tab.click("Fold your own")
+  expect_as_it_opens(tab)
+}
+
+fn expect_as_it_opens(tab: BrowserTab) {
+  expect folds_on(tab) == turns("LLLLLLLL") and tab.value("Crease angle") == "90"
+  expect tab.is_visible("8 folds make 256 segments.")
+}
+
+test "the paper glides to its new folds, or with less motion is there at once" {
+  is_reduced = each(true, false)
+  tab = open_workshop()
+  tab.set_reduced_motion(is_reduced)
+  for button in ["Flat strip", "Fold left"] { tab.click(button) }
+  var drawings = List<Text?>()
+  for pause in [400ms, 1600ms, 1s] {
+    drawings.push(tab.attribute(css(".edge"), "d"))
+    wait(pause)
+  }
+
+  // It's read at once, partway through a glide, and after two seconds.
+  expect Set.of(drawings).size == if is_reduced { 1 } else { 3 }
+  expect tab.attribute(css(".edge"), "d") == drawings[2] and compass(tab, ".edge") == "NW"
+}
+
 test "the arrows point the way that each fold goes, or would go" {
   tab = open_workshop()
   tab.click("Flat strip")
