@@ -16,10 +16,24 @@ fn is_unfinished(round: Round) -> Bool {
   round.phase == :predicting or (round.phase is :working(working) and not working.is_finished())
 }
 
-fn has_work(round: Round) -> Bool { round.choice is not none or round.phase is :working(_) }
+// What a player has put into a strip, from least to most. A shape alone counts for less than a
+// mark, since B is next to N, and may be part of the same slip.
+type Effort = nothing | shape | marks_or_working
 
-// A shape isn't enough, since B is next to N, and may be part of the same slip.
-fn is_begun(round: Round) -> Bool { not round.marks.is_empty() or round.phase is :working(_) }
+fn effort(round: Round) -> Effort {
+  if not round.marks.is_empty() or round.phase is :working(_) { return :marks_or_working }
+  if round.choice is none { :nothing } else { :shape }
+}
+
+// The claims have their own wording of that ranking, so that they check it. Marks or a working
+// outrank a strip with neither, and a shape outranks nothing at all.
+spec fn outranks(one: Round, other: Round) -> Bool {
+  other.phase == :predicting
+    and other.marks.is_empty()
+    and (one.marks.size > 0
+      or one.phase != :predicting
+      or (one.choice is not none and other.choice is none))
+}
 
 pub fn WayBack.new() -> WayBack {
   claim not result.is_offered()
@@ -31,28 +45,16 @@ pub fn WayBack.is_offered(self) -> Bool { @left is not none }
 
 // Call this when a new deal is about to replace `round`.
 pub fn WayBack.leave(edit self, round: Round) {
-  // The offer is for the unfinished strip that was left last, unless that would give up a chosen
-  // shape or a working for neither, or a mark or a working for no more than a shape.
-  spec would_lose_shape = round.phase == :predicting
-    and round.choice is none
-    and old @left is some(held)
-    and (held.choice is not none or held.phase != :predicting)
-  spec would_lose_marks = round.phase == :predicting
-    and round.marks.is_empty()
-    and old @left is some(held)
-    and (held.marks.size > 0 or held.phase != :predicting)
-  claim if is_unfinished(round) and not would_lose_shape and not would_lose_marks {
+  // The offer is for the unfinished strip that was left last, unless the one on offer outranks it.
+  spec is_outranked = old @left is some(held) and outranks(held, round)
+  claim if is_unfinished(round) and not is_outranked {
     identical(@left, some(round))
   } else {
     identical(self, old self)
   }
 
   if not is_unfinished(round) { return }
-  if @left is some(held) {
-    if has_work(held) and not has_work(round) { return }
-    if is_begun(held) and not is_begun(round) { return }
-  }
-
+  if @left is some(held) and Int(effort(held)) > Int(effort(round)) { return }
   @left = round
 }
 
@@ -64,7 +66,7 @@ pub fn WayBack.end_if_begun(edit self, newer: Round) {
     not @is_offered()
   }
 
-  if is_begun(newer) { @left = none }
+  if effort(newer) == :marks_or_working { @left = none }
 }
 
 // The round just as it was left, so a second try is still a second try.
@@ -74,28 +76,16 @@ pub fn WayBack.go_back(edit self) -> Round? {
   @left.take()
 }
 
-// However many strips are dealt and passed over, a half-made prediction or working can be had back,
-// unless it's only a shape, and marks or a working were on offer already.
+// However many lesser strips are dealt and passed over, as by N, B and N, a half-made prediction or
+// a working can be had back, unless what was on offer already outranks it.
 pub proof fn slips_lose_nothing(before: WayBack, work: Round, passed_over: [Round]) {
-  require is_unfinished(work) and (work.choice is not none or work.phase is :working(_))
-  require if before.left is some(held) and is_begun(held) { is_begun(work) }
-  require every round in passed_over { round.choice is none and round.phase is not :working(_) }
+  require is_unfinished(work)
+  require if before.left is some(held) { not outranks(held, work) }
+  require every round in passed_over { outranks(work, round) }
   claim identical(after_leaving(before, work, passed_over).left, some(work))
 
   if passed_over.size > 0 {
     slips_lose_nothing(before, work, passed_over[..passed_over.size - 1])
-  }
-}
-
-// Marks and a working can be had back even if shapes were chosen on the way, as by N, B and N.
-pub proof fn shapes_displace_no_marks(before: WayBack, work: Round, passed_over: [Round]) {
-  require is_unfinished(work)
-  require (work.choice is not none and work.marks.size > 0) or work.phase is :working(_)
-  require every round in passed_over { round.marks.is_empty() and round.phase is not :working(_) }
-  claim identical(after_leaving(before, work, passed_over).left, some(work))
-
-  if passed_over.size > 0 {
-    shapes_displace_no_marks(before, work, passed_over[..passed_over.size - 1])
   }
 }
 
