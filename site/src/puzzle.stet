@@ -6,6 +6,7 @@ import ./choices {
 }
 import ./folding { FoldCount, Snip, Turn, creases, most_folds, notches, segment_count }
 import ./stages { Strip }
+import ./steps
 
 // At a level that `cuts_inside`, the scissors miss the packet's outer layers.
 pub table Level | title: Str  | folds: FoldCount | most_layers: Size | cuts_inside: Bool {
@@ -141,6 +142,13 @@ fn deal_wrong_choices(level: Level, folds: [Turn], edit rng: Rng) -> List<Choice
 }
 
 pub fn Puzzle.fold_count(self) -> FoldCount { @strip.folds.size }
+
+// The time at which its strip has been snipped, and has had this many folds opened.
+pub fn Puzzle.opened_at(self, opened: FoldCount) -> Size {
+  claim result == steps.opened_at(@level.folds, opened)
+
+  steps.opened_at(@fold_count(), opened)
+}
 
 // The right answer's place among the choices.
 pub fn Puzzle.answer(self) -> Size {

@@ -3,7 +3,7 @@ import ./folding { FoldCount, Turn, segment_count }
 import ./marks { suspects }
 import ./puzzle { Puzzle }
 import ./stages { Contradiction, Strip, first_contradiction }
-import ./steps { Instant, instant_at, opened_at, ticks_per_step }
+import ./steps { Instant, instant_at, ticks_per_step }
 import ./working { Working }
 
 // A prediction is `judged` when the unfolding has stopped, and `revealed` if it was wrong and the
@@ -32,9 +32,9 @@ pub type Round {
   claim every b in 0..@marks.size {
     every a in 0..b { @marks[a] != @marks[b] }
   }
-  claim 0 <= @clock <= @goal <= opened_at(@puzzle.fold_count(), @puzzle.fold_count())
+  claim 0 <= @clock <= @goal <= @puzzle.opened_at(@puzzle.fold_count())
   // Nothing opens before there's a whole prediction, and what's judged is that prediction.
-  claim if @phase == :predicting { @goal <= opened_at(@puzzle.fold_count(), 0) }
+  claim if @phase == :predicting { @goal <= @puzzle.opened_at(0) }
   claim if @phase.is_judging() {
     @marks.size == @puzzle.snip.layers
       and @choice is some(choice)
@@ -58,7 +58,7 @@ pub type Round {
   // A working is of this strip, is never a first try, and opens no fold that it hasn't answered
   // for.
   claim if @phase is :working(working) {
-    reach = opened_at(@puzzle.fold_count(), working.answered())
+    reach = @puzzle.opened_at(working.answered())
     working.real == @puzzle.strip
       and not @is_first_try
       and @goal <= reach
@@ -79,7 +79,7 @@ spec fn may_follow(before: Round, after: Round) -> Bool {
   was_wrong = before.phase == :judged and before.contradiction is not none
   is_retry = was_wrong and after.phase == :predicting
   is_working = after.phase is :working(_)
-  is_closed = after.clock == opened_at(after.puzzle.fold_count(), 0)
+  is_closed = after.clock == after.puzzle.opened_at(0)
   is_in_order = match (before.phase, after.phase) {
     (:predicting, :unfolding) => is_closed
     (:unfolding, :judged) => after.clock == stop_for(after.puzzle, after.contradiction)
@@ -87,8 +87,7 @@ spec fn may_follow(before: Round, after: Round) -> Bool {
     (:working(was), :working(now)) => {
       was.answered() <= now.answered()
         and if now.status == :checked and was.status != :checked {
-          was.status == :opening
-            and after.clock == opened_at(after.puzzle.fold_count(), now.answered())
+          was.status == :opening and after.clock == after.puzzle.opened_at(now.answered())
         }
     }
     (_, :working(now)) => {
@@ -122,7 +121,7 @@ fn predicted(puzzle: Puzzle, choice: Size, marks: [Size]) -> Strip {
 }
 
 fn stop_for(puzzle: Puzzle, contradiction: Contradiction?) -> Int {
-  opened_at(puzzle.fold_count(), contradiction?.opened else puzzle.fold_count())
+  puzzle.opened_at(contradiction?.opened else puzzle.fold_count())
 }
 
 // A round begins by playing the folds and the snip.
@@ -130,7 +129,7 @@ pub fn Round.new(take puzzle: Puzzle) -> Round {
   claim result.phase == :predicting and result.is_first_try and result.puzzle == puzzle
   claim result.choice is none and result.marks.is_empty()
 
-  Round { goal: opened_at(puzzle.fold_count(), 0), puzzle }
+  Round { goal: puzzle.opened_at(0), puzzle }
 }
 
 pub fn Round.prediction(self) -> Strip? {
@@ -145,6 +144,9 @@ pub fn Round.prediction(self) -> Strip? {
 pub fn Round.marks_left(self) -> Size { @puzzle.snip.layers - @marks.size }
 pub fn Round.is_moving(self) -> Bool { @clock < @goal }
 pub fn Round.is_solved(self) -> Bool { @phase == :judged and @contradiction is none }
+
+// Whether the unfolding has stopped at a wrong prediction, whose answer hasn't been asked for.
+pub fn Round.is_stopped(self) -> Bool { @phase == :judged and @contradiction is not none }
 
 pub fn Round.working(self) -> Working? {
   if @phase is :working(working) { working } else { none }
@@ -161,11 +163,10 @@ pub fn Round.can_unfold(self) -> Bool {
 
 // How many folds have finished opening.
 pub fn Round.opened(self) -> FoldCount {
-  claim result <= @puzzle.fold_count()
-    and @clock < opened_at(@puzzle.fold_count(), result) + ticks_per_step
-  claim result == 0 or opened_at(@puzzle.fold_count(), result) <= @clock
+  claim result <= @puzzle.fold_count() and @clock < @puzzle.opened_at(result) + ticks_per_step
+  claim result == 0 or @puzzle.opened_at(result) <= @clock
 
-  max(@clock - opened_at(@puzzle.fold_count(), 0), 0) / ticks_per_step
+  max(@clock - @puzzle.opened_at(0), 0) / ticks_per_step
 }
 
 // Whether "Show the answer" has opened the whole strip.
@@ -194,13 +195,14 @@ pub fn Round.instant(self) -> Instant {
   instant_at(@puzzle.fold_count(), @clock)
 }
 
-pub fn Round.is_at_stop(self) -> Bool { @clock == stop_for(@puzzle, @contradiction) }
+// Whether the paper is at the stage where its unfolding ends, be that right or wrong.
+fn Round.is_at_stop(self) -> Bool { @clock == stop_for(@puzzle, @contradiction) }
 
 // The contradiction to circle. That's only while the strip is at its stage, where the place is out.
 pub fn Round.shown_contradiction(self) -> Contradiction? {
   spec blamed = if @phase is :working(working) { working.miss() } else { @contradiction }
   claim result
-    == if blamed is some(found) and @clock == opened_at(@puzzle.fold_count(), found.opened) {
+    == if blamed is some(found) and @clock == @puzzle.opened_at(found.opened) {
       blamed
     } else {
       none
@@ -224,10 +226,10 @@ pub fn Round.suspects(self) -> List<Size> {
 // The latest time that the player may see.
 pub fn Round.limit(self) -> Int {
   match @phase {
-    :predicting => opened_at(@puzzle.fold_count(), 0)
+    :predicting => @puzzle.opened_at(0)
     :unfolding | :judged => stop_for(@puzzle, @contradiction)
     :revealed => stop_for(@puzzle, none)
-    :working(working) => opened_at(@puzzle.fold_count(), working.answered())
+    :working(working) => @puzzle.opened_at(working.answered())
   }
 }
 
@@ -278,7 +280,7 @@ pub fn Round.unfold(edit self) {
   }
 
   @contradiction = first_contradiction(@puzzle.strip, guess)
-  @clock = opened_at(@puzzle.fold_count(), 0)
+  @clock = @puzzle.opened_at(0)
   @goal = stop_for(@puzzle, @contradiction)
   @phase = :unfolding
 }
@@ -303,14 +305,20 @@ pub fn Round.play(edit self, from: Size, to: Size) {
   @goal = goal
 }
 
+// Puts the paper at rest, with this many folds open.
+fn Round.rest_at(edit self, opened: FoldCount) {
+  time = @puzzle.opened_at(opened)
+  @play(time, time)
+}
+
 pub fn Round.show_answer(edit self) {
   claim if old @phase == :judged and @contradiction is not none {
-    @phase == :revealed and @goal == opened_at(@puzzle.fold_count(), @puzzle.fold_count())
+    @phase == :revealed and @goal == @puzzle.opened_at(@puzzle.fold_count())
   } else {
     identical(self, old self)
   }
 
-  if @phase != :judged or @is_solved() { return }
+  if not @is_stopped() { return }
   @phase = :revealed
   @goal = stop_for(@puzzle, none)
 }
@@ -322,14 +330,14 @@ pub fn Round.retry(edit self) {
     identical(self, old self)
   }
 
-  if @phase != :judged or @is_solved() { return }
+  if not @is_stopped() { return }
+  @rest_at(0)
   @phase = :predicting
   @is_first_try = false
   @contradiction = none
-  @goal = opened_at(@puzzle.fold_count(), 0)
-  @clock = @goal
 }
 
+// A working can begin wherever a prediction can be made or tried again, and uses up the first try.
 pub fn Round.work_it_out(edit self) {
   claim if old @phase == :predicting or (old @phase == :judged and old @contradiction is not none) {
     @phase is :working(_)
@@ -337,12 +345,11 @@ pub fn Round.work_it_out(edit self) {
     identical(self, old self)
   }
 
-  @retry()
-  if @phase != :predicting { return }
+  if @phase != :predicting and not @is_stopped() { return }
+  @rest_at(0)
   @phase = :working(Working(@puzzle.strip))
   @is_first_try = false
-  @goal = opened_at(@puzzle.fold_count(), 0)
-  @clock = @goal
+  @contradiction = none
 }
 
 pub fn Round.choose_turn(edit self, turn: Turn) {
@@ -356,16 +363,14 @@ pub fn Round.move_notch(edit self, from: Size) {
 // Opens just the fold in question, wherever the slider had been left.
 pub fn Round.open_fold(edit self) {
   claim if old @phase is :working(was) and was.status == :asking and was.turn is not none {
-    @is_opening()
-      and @clock == opened_at(@puzzle.fold_count(), was.opened)
-      and @goal == @clock + ticks_per_step
+    @is_opening() and @clock == @puzzle.opened_at(was.opened) and @goal == @clock + ticks_per_step
   } else {
     identical(self, old self)
   }
 
   if edit @phase is :working(working) and working.status == :asking and working.turn is not none {
     working.open()
-    @clock = opened_at(@puzzle.fold_count(), working.opened)
+    @clock = @puzzle.opened_at(working.opened)
     @goal = @clock + ticks_per_step
   }
 }
@@ -373,8 +378,7 @@ pub fn Round.open_fold(edit self) {
 pub fn Round.go_on(edit self) {
   if edit @phase is :working(working) and working.status == :checked {
     working.go_on()
-    @goal = opened_at(@puzzle.fold_count(), working.answered())
-    @clock = @goal
+    @rest_at(working.answered())
   }
 }
 
@@ -387,7 +391,6 @@ pub fn Round.back_to_predicting(edit self) {
 
   :working(working) = @phase else return
   if working.status == :opening or working.is_finished() { return }
+  @rest_at(0)
   @phase = :predicting
-  @goal = opened_at(@puzzle.fold_count(), 0)
-  @clock = @goal
 }

@@ -13,7 +13,7 @@ pub view Verdict(guess: Strip) {
   <div
     class="verdict"
     class.solved={game.round.is_solved()}
-    class.stopped={game.round.phase == :judged and not game.round.is_solved()}
+    class.stopped={game.round.is_stopped()}
   >
     <div role="status">
       if not @is_over {
@@ -80,7 +80,7 @@ view Actions() {
   level = game.round.puzzle.level
 
   <div class="row">
-    if game.round.phase == :judged and not game.round.is_solved() {
+    if game.round.is_stopped() {
       <button class="primary" on.click={game.retry()}>"Try again"</button>
       <WorkItOut/>
       <ShowAnswer/>
