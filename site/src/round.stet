@@ -25,6 +25,7 @@ pub type Round {
   pub readonly clock: Int = 0,
   goal: Int = 0,
 }
+  // The prediction: its card and its segments are there, and it has no more marks than notches.
   claim if @choice is some(choice) { choice < @puzzle.choices.size }
   claim @marks.all(mark => mark < segment_count(@puzzle.fold_count()))
   claim @marks.size <= @puzzle.snip.layers
@@ -32,9 +33,8 @@ pub type Round {
   claim every b in 0..@marks.size {
     every a in 0..b { @marks[a] != @marks[b] }
   }
-  claim 0 <= @clock <= @goal <= @puzzle.opened_at(@puzzle.fold_count())
-  // Nothing opens before there's a whole prediction, and what's judged is that prediction.
-  claim if @phase == :predicting { @goal <= @puzzle.opened_at(0) }
+
+  // The verdict: what's judged is a whole prediction, and is the one that was made.
   claim if @phase.is_judging() {
     @marks.size == @puzzle.snip.layers
       and @choice is some(choice)
@@ -44,6 +44,13 @@ pub type Round {
   claim if @phase.is_judging() {
     (@contradiction is none) == is_right(@puzzle, @choice, @marks)
   }
+  // There's no contradiction to show before a prediction is in, and no answer after a right one.
+  claim if not @phase.is_judging() { @contradiction is none }
+  claim if @phase == :revealed { @contradiction is not none }
+
+  // The clock: it stays within the strip's steps, and nothing opens before there's a prediction.
+  claim 0 <= @clock <= @goal <= @puzzle.opened_at(@puzzle.fold_count())
+  claim if @phase == :predicting { @goal <= @puzzle.opened_at(0) }
   // The unfolding heads for the first contradiction, and only passes it when it's asked to.
   claim if @phase == :unfolding { @goal == stop_for(@puzzle, @contradiction) }
   claim if @phase == :judged { @goal <= stop_for(@puzzle, @contradiction) }
@@ -52,11 +59,9 @@ pub type Round {
   claim every method except [advance] {
     if old @phase == :unfolding { identical(self, old self) }
   }
-  // There's no contradiction to show before a prediction is in, and no answer after a right one.
-  claim if not @phase.is_judging() { @contradiction is none }
-  claim if @phase == :revealed { @contradiction is not none }
-  // A working is of this strip, is never a first try, and opens no fold that it hasn't answered
-  // for.
+
+  // The working: it's of this strip, is never a first try, and opens no fold that it hasn't
+  // answered for.
   claim if @phase is :working(working) {
     reach = @puzzle.opened_at(working.answered())
     working.real == @puzzle.strip
@@ -64,13 +69,15 @@ pub type Round {
       and @goal <= reach
       and if working.status == :opening { @goal == reach and @is_moving() }
   }
+  // A fold that's opening can't be interrupted, and only asking to open one counts as answering it.
   claim every method except [advance] {
     if old @is_opening() { identical(self, old self) }
   }
   claim every method except [open_fold] {
     if old @phase is :working(was) and @phase is :working(now) { now.answered() == was.answered() }
   }
-  // Every move goes by `may_follow`, and only asking for the answer shows it.
+
+  // The moves: each goes by `may_follow`, and only asking for the answer shows it.
   claim every method { may_follow(old self, self) }
   claim every method except [show_answer] { (@phase == :revealed) == (old @phase == :revealed) }
 
