@@ -101,7 +101,7 @@ async function everyScreen(open, display, expect) {
     ["a stop", ["Unfold it"], ".stopped"],
     ["a question", ["Work it out", "Turn right"], ".sharing"],
     ["a lesson", ["Open it"], ".stopped"],
-    ["Fold your own", ["Fold your own"], ".workshop"],
+    ["Fold your own", ["Fold your own"], ".fold-your-own"],
   ]) {
     await tab.press(...buttons);
     await tab.waitFor(lastToCome);

@@ -3,6 +3,7 @@ import site
 import widgets/tabs
 import widgets/toasts
 import ./commands
+import ./fold_your_own { FoldYourOwn }
 import ./game
 import ./help { Help }
 import ./levels { Levels }
@@ -13,7 +14,6 @@ import ./progress
 import ./puzzle
 import ./round
 import ./verdict
-import ./workshop { Workshop }
 
 const config = site.Config { base: "./" }
 
@@ -36,9 +36,9 @@ claim before round.Round.work_it_out(_) { game.give_up_first_try returned _ }
 // Apart from a link's strip, every deal goes through the one that passes over tried strips.
 claim never uses puzzle.deal except [progress.Progress.deal_untried, puzzle.from_code]
 
-table Mode | title: Str {
-  puzzles  | "Puzzles"
-  workshop | "Fold your own"
+table Mode      | title: Str {
+  puzzles       | "Puzzles"
+  fold_your_own | "Fold your own"
 }
 
 view Page() {
@@ -70,7 +70,7 @@ view Page() {
       <tabs.Panel id="modes">
         match @mode {
           :puzzles => <Puzzles/>
-          :workshop => <Workshop/>
+          :fold_your_own => <FoldYourOwn/>
         }
       </tabs.Panel>
     </main>

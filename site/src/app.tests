@@ -141,7 +141,7 @@ test "nothing panics, whatever is pressed after a wrong verdict or a right one" 
   tab.run_random_steps(40)
 }
 
-test "nothing panics, whatever is pressed at the folding table" {
+test "nothing panics, whatever is pressed in Fold your own" {
   set_time_limit(120s)
   tab = open_game(whelp)
   for button in ["Fold your own", "Alternating"] { tab.click(button) }

@@ -39,9 +39,18 @@ pub fn scene_at(strip: Strip, instant: Instant) -> Scene {
   )
 }
 
-// A strip with no snip, which may have a thousand creases, and so spends fewer points on each.
+// "Fold your own" may have a thousand creases, so it cuts a long strip's into fewer pieces, each of
+// which turns by up to this many radians.
+//
+// These aren't just for looks. The sentence about real paper goes by this same line, so changing
+// them changes which strips get it. A long strip may just miss itself where a finer line wouldn't.
+const fewest_creases_when_long = 100
+const sharpest_when_short = 0.14
+const sharpest_when_long = 0.8
+
 pub fn opened_track(bends: [Bend]) -> Track {
-  Track(bends, sharpest: if bends.size < 100 { 0.14 } else { 0.8 })
+  is_long = bends.size >= fewest_creases_when_long
+  Track(bends, sharpest: if is_long { sharpest_when_long } else { sharpest_when_short })
 }
 
 pub fn opened_scene(bends: [Bend]) -> Scene {

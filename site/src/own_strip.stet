@@ -1,11 +1,13 @@
-// The free-folding table's state: any folds that someone likes, shown already opened.
+// The state of "Fold your own": a strip with any folds that someone likes, shown already opened.
 import math { pi }
 import ./crossing { crosses_itself }
 import ./folding { Turn, most_folds }
 import ./pose { Bend, morph, opened_pose }
 import ./scene { eased, opened_track }
 
+// Like the line's own constants in scene.stet, this helps to decide which strips cross themselves.
 const corner_radius = 0.3
+
 const change_milliseconds = 900.0
 
 pub var folds: List<Turn> = List.filled(8, Turn.left)

@@ -1,27 +1,27 @@
 import icons { Icon }
 import extra/zoomable { Zoom, Zoomable }
-import ./dragon
 import ./folding { Turn, most_folds, segment_count }
+import ./own_strip
 import ./paper { Paper, Pin }
 import ./scene { opened_scene }
 import ./timeline { arrow }
 
 const crossing_sentence = "Real paper couldn't lie like this: it would pass through itself."
 
-// A table with no puzzle on it, for seeing what any folds open to.
-pub view Workshop() {
-  live scene = opened_scene(dragon.bends)
-  live count = dragon.folds.size
+// The tab with no puzzle on it, for seeing what any folds open to.
+pub view FoldYourOwn() {
+  live scene = opened_scene(own_strip.bends)
+  live count = own_strip.folds.size
   var zoom = Zoom()
 
   // New folds put the paper somewhere else, which may be outside the part that's zoomed in on.
   task zoom_out {
-    restart on dragon.times_refolded
+    restart on own_strip.times_refolded
 
     @zoom = Zoom()
   }
 
-  <div class="desk workshop">
+  <div class="desk fold-your-own">
     <section class="board" aria-label="Your strip">
       <p class="caption" aria-live="polite">
         if @count == 0 {
@@ -37,7 +37,7 @@ pub view Workshop() {
         </svg>
       </Zoomable>
       <p class="impossible" role="status" data-room-for={crossing_sentence}>
-        if dragon.is_impossible { <span>{crossing_sentence}</span> }
+        if own_strip.is_impossible { <span>{crossing_sentence}</span> }
       </p>
     </section>
     <section class="notebook" aria-label="Your folds">
@@ -58,11 +58,11 @@ view Folds() {
     <p class="muted">"Each new fold creases every segment in two. Press a fold to reverse it."</p>
     <div class="folds">
       for fold in 0..most_folds {
-        if dragon.folds.get(fold) is some(turn) {
+        if own_strip.folds.get(fold) is some(turn) {
           <button
             class="fold"
             aria-label="Reverse fold {fold + 1}, now {turn.name}"
-            on.click={dragon.reverse_fold(fold)}
+            on.click={own_strip.reverse_fold(fold)}
           >
             <span>{fold + 1} <Icon name={arrow(turn)}/></span>
             <small>{turn.name}</small>
@@ -74,12 +74,16 @@ view Folds() {
     </div>
     <div class="row">
       for turn in Turn.all {
-        <button class="primary" disabled={not dragon.can_fold} on.click={dragon.add_fold(turn)}>
+        <button
+          class="primary"
+          disabled={not own_strip.can_fold}
+          on.click={own_strip.add_fold(turn)}
+        >
           <Icon name={arrow(turn)}/>
           "Fold {turn.name}"
         </button>
       }
-      <button disabled={dragon.folds.is_empty()} on.click={dragon.undo_fold()}>
+      <button disabled={own_strip.folds.is_empty()} on.click={own_strip.undo_fold()}>
         "Undo a fold"
       </button>
     </div>
@@ -92,31 +96,33 @@ view Patterns() {
   <div class="stack">
     <h2 class="task">"Or start from a pattern"</h2>
     <div class="row">
-      <button on.click={dragon.refold(List.filled(most_folds, Turn.left))}>"Always left"</button>
-      <button on.click={dragon.refold(List.filled_by(most_folds, fold => Turn.all[fold % 2]))}>
+      <button on.click={own_strip.refold(List.filled(most_folds, Turn.left))}>"Always left"</button>
+      <button on.click={own_strip.refold(List.filled_by(most_folds, fold => Turn.all[fold % 2]))}>
         "Alternating"
       </button>
-      <button on.click={dragon.refold(List.filled_by(most_folds, _ => either_way()))}>
+      <button on.click={own_strip.refold(List.filled_by(most_folds, _ => either_way()))}>
         "Surprise me"
       </button>
-      <button on.click={dragon.refold([])}>"Flat strip"</button>
+      <button on.click={own_strip.refold([])}>"Flat strip"</button>
     </div>
   </div>
 }
 
 view Angle() {
   <div class="stack">
-    <h2 class="task">"Open each crease to {dragon.degrees}°"</h2>
+    <h2 class="task">"Open each crease to {own_strip.degrees}°"</h2>
     <div class="row">
       <input
         type="range"
         aria-label="Crease angle"
         min="60"
         max="180"
-        value={dragon.degrees}
-        on.input={dragon.open_to(value)}
+        value={own_strip.degrees}
+        on.input={own_strip.open_to(value)}
       />
-      <button disabled={dragon.degrees == 90} on.click={dragon.open_to(90)}>"Right angle"</button>
+      <button disabled={own_strip.degrees == 90} on.click={own_strip.open_to(90)}>
+        "Right angle"
+      </button>
     </div>
   </div>
 }

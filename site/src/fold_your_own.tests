@@ -8,7 +8,7 @@ with test_tabs
 
 const impossible = "Real paper couldn't lie like this: it would pass through itself."
 
-fn open_workshop() -> BrowserTab {
+fn open_fold_your_own() -> BrowserTab {
   tab = open_game(whelp)
   tab.click("Fold your own")
   tab
@@ -21,7 +21,7 @@ fn after(tab: BrowserTab, button: Str) -> (Text, Text) {
 }
 
 test "each fold doubles the segments, and the drawing follows" {
-  tab = open_workshop()
+  tab = open_fold_your_own()
   expect after(tab, "Flat strip") == ("A flat strip, waiting for its first fold.", "N")
   expect tab.is_disabled("Undo a fold")
   expect after(tab, "Fold right") == ("1 fold makes 2 segments.", "NE")
@@ -32,7 +32,7 @@ test "each fold doubles the segments, and the drawing follows" {
 }
 
 test "presses in the middle of a change aren't lost" {
-  tab = open_workshop()
+  tab = open_fold_your_own()
   for button in ["Flat strip", "Fold right", "Fold right", "Undo a fold"] {
     tab.click(button)
     wait(300ms)
@@ -42,7 +42,7 @@ test "presses in the middle of a change aren't lost" {
 }
 
 test "patterns have ten folds, which is the most there can be" {
-  tab = open_workshop()
+  tab = open_fold_your_own()
   expect after(tab, "Alternating").0 == "10 folds make 1,024 segments."
   expect tab.texts(css(".fold small"))[..3] == ["left", "right", "left"]
   expect tab.is_disabled("Fold left") and tab.is_disabled("Fold right")
@@ -51,7 +51,7 @@ test "patterns have ten folds, which is the most there can be" {
 }
 
 test "creases that are opened all the way leave the strip straight" {
-  tab = open_workshop()
+  tab = open_fold_your_own()
   for button in ["Flat strip", "Fold left"] { tab.click(button) }
   tab.type("Crease angle", "180")
   wait(2s)
@@ -71,7 +71,7 @@ test "a puzzle waits while the player is away, and doesn't hear its keys" {
 }
 
 test "the folds and the angle outlast a visit to the puzzles, but not a reload" {
-  tab = open_workshop()
+  tab = open_fold_your_own()
   expect_as_it_opens(tab)
   tab.click("Reverse fold 3, now left")
   tab.type("Crease angle", "120")
@@ -92,7 +92,7 @@ fn expect_as_it_opens(tab: BrowserTab) {
 
 test "the paper glides to its new folds, or with less motion is there at once" {
   is_reduced = each(true, false)
-  tab = open_workshop()
+  tab = open_fold_your_own()
   tab.set_reduced_motion(is_reduced)
   for button in ["Flat strip", "Fold left"] { tab.click(button) }
   var drawings = List<Text?>()
@@ -107,7 +107,7 @@ test "the paper glides to its new folds, or with less motion is there at once" {
 }
 
 test "the arrows point the way that each fold goes, or would go" {
-  tab = open_workshop()
+  tab = open_fold_your_own()
   tab.click("Flat strip")
   for (place, way) in [(1, "left"), (2, "right")] {
     button = ".row .primary:nth-child({place})"
@@ -129,7 +129,7 @@ fn says_impossible(tab: BrowserTab) -> Bool {
 }
 
 test "the sentence about real paper comes and goes with the folds and the angle" {
-  tab = open_workshop()
+  tab = open_fold_your_own()
   tab.click("Flat strip")
   for _ in 0..4 { tab.click("Fold left") }
   tab.type("Crease angle", "75")
@@ -151,7 +151,7 @@ test "each pattern crosses itself at its own angles" {
     ("Always left", ["60", "89", "93"], ["90", "100", "180"]),
     ("Alternating", ["60", "75", "89"], ["90", "93", "179"]),
   )
-  tab = open_workshop()
+  tab = open_fold_your_own()
   tab.click(pattern)
   for degrees in crossing[..] + clear {
     tab.type("Crease angle", degrees)
@@ -162,7 +162,7 @@ test "each pattern crosses itself at its own angles" {
 test "the sentence about real paper covers no paper, and moves nothing as it comes and goes" {
   set_time_limit(120s)
   (width, height) = each((390, 800), (320, 640), (1280, 800))
-  tab = open_workshop()
+  tab = open_fold_your_own()
   tab.resize(width, height)
   tab.type("Crease angle", "93")
   expect not says_impossible(tab)
@@ -199,7 +199,7 @@ fn folds_on(tab: BrowserTab) -> List<Turn> {
 test "whatever is pressed, the sentence shows just when the paper that's drawn crosses itself" {
   set_time_limit(120s)
   var rng = random.new(1), degrees = 90, times_said = 0
-  tab = open_workshop()
+  tab = open_fold_your_own()
   tab.click("Flat strip")
   for _ in 0..80 {
     if rng.chance(0.6) {
@@ -231,7 +231,7 @@ fn is_in_view(tab: BrowserTab, selector: Str) -> Bool {
 
 test "new folds zoom all the way out, and a new angle doesn't" {
   set_time_limit(120s)
-  tab = open_workshop()
+  tab = open_fold_your_own()
   picture = css(".window svg[role=img]")
   whole = tab.bounding_box(picture)
   for _ in 0..5 { tab.press_in("Zoom in", "enter") }
@@ -252,7 +252,7 @@ test "new folds zoom all the way out, and a new angle doesn't" {
 // twice, since a pattern's second press leaves the folds as they were.
 test "every button that folds zooms all the way out, and the angle's doesn't" {
   set_time_limit(120s)
-  tab = open_workshop()
+  tab = open_fold_your_own()
   for button in [css(".fold:first-child")] + tab.texts(css(".notebook button:not(.fold)")) {
     for step in ["Flat strip", "Fold left", "Fold right"] { tab.click(step) }
     for _ in 0..2 {

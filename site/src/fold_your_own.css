@@ -1,4 +1,4 @@
-.workshop { --paper: #ff7a52 }
+.fold-your-own { --paper: #ff7a52 }
 .window { height: min(85vw, 70dvh) }
 svg { display: block; width: 100% }
 
@@ -21,6 +21,6 @@ input { flex: 1 }
 .unused { border: 1.5px dashed var(--border) }
 
 @media (min-width: 56rem) {
-  .workshop { grid-template-columns: minmax(0, 1fr) 27rem; min-height: min(100dvh - 6.8rem, 52rem) }
+  .fold-your-own { grid-template-columns: minmax(0, 1fr) 27rem; min-height: min(100dvh - 6.8rem, 52rem) }
   .window { flex: 1 1 0; height: auto; min-height: 0 }
 }
