@@ -99,7 +99,7 @@ async function everyScreen(open, display, expect) {
   for (const [screen, buttons, lastToCome] of [
     ["a prediction", ["Shape B", "Segment 3", "Segment 6", "Segment 22", "Segment 28", "Snip"], ".notch"],
     ["a stop", ["Unfold it"], ".stopped"],
-    ["a question", ["Work it out", "Turn right"], ".sharing"],
+    ["a question", ["Work it out", "Turn right"], ".notched-arm"],
     ["a lesson", ["Open it"], ".stopped"],
     ["Fold your own", ["Fold your own"], ".fold-your-own"],
   ]) {

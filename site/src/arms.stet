@@ -1,4 +1,4 @@
-import ./comparison { Count }
+import ./count { Count }
 import ./folding { Turn }
 import ./geometry { path_through }
 import ./paper { Pin }

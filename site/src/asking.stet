@@ -1,11 +1,11 @@
 // The two questions that a working asks before each fold opens.
 import icons { Icon }
 import ./arms { Arms }
+import ./arrow { arrow }
 import ./folding { Turn, segment_count }
 import ./game
+import ./notched_arm { NotchedArm }
 import ./question { Question }
-import ./sharing { Sharing }
-import ./timeline { arrow }
 
 pub view WorkItOut() {
   <button
@@ -40,7 +40,7 @@ pub view Asking(question: Question) {
     </p>
   </div>
   for arm in 0..arms {
-    if not question.clipped_in(arm).is_empty() { <Sharing question={question} arm={arm}/> }
+    if not question.clipped_in(arm).is_empty() { <NotchedArm question={question} arm={arm}/> }
   }
   <footer>
     <button on.click={game.back_to_predicting()}>"Back to predicting"</button>

@@ -1,9 +1,6 @@
 .to-come { opacity: 0.22 }
 .to-come circle { fill: var(--notch); stroke: var(--ink); stroke-width: 2px }
 
-.count rect { fill: var(--notch); stroke: var(--ink); stroke-width: 2px }
-.count text { fill: #222; font-size: 18px; font-weight: 700; text-anchor: middle }
-
 .mark { fill: var(--tone); stroke: var(--card); stroke-width: 1.5px; stroke-linejoin: round }
 .mark text { fill: var(--card); stroke: none; font-size: 15px; font-weight: 700; text-anchor: middle }
 .suspect { --tone: var(--ink) }

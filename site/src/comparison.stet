@@ -1,6 +1,7 @@
+import ./count { Count }
 import ./folding { FoldCount }
 import ./game
-import ./geometry { Point, path_through }
+import ./geometry { path_through }
 import ./marks { Grade, graded }
 import ./paper { Pin }
 import ./ring { Ring }
@@ -59,14 +60,6 @@ pub view Comparison(guess: Strip, opened: FoldCount) {
       </g>
     }
   </svg>
-}
-
-// Its sign and its oblong badge keep a count from being taken for a mark, which has a bare number.
-pub view Count(arm: Size, count: Size, at: Point) {
-  <g class="count" data-arm={arm + 1} transform="translate({at.svg()})">
-    <rect x="-15" y="-11" width="30" height="22" rx="8"/>
-    <text dy="0.35em">"×{count}"</text>
-  </g>
 }
 
 // Each grade has its own shape, for someone who can't tell the colors apart.

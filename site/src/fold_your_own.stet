@@ -1,10 +1,10 @@
 import icons { Icon }
 import extra/zoomable { Zoom, Zoomable }
+import ./arrow { arrow }
 import ./folding { Turn, most_folds, segment_count }
 import ./own_strip
 import ./paper { Paper, Pin }
 import ./scene { opened_scene }
-import ./timeline { arrow }
 
 const crossing_sentence = "Real paper couldn't lie like this: it would pass through itself."
 

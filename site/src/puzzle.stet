@@ -8,17 +8,17 @@ import ./folding { FoldCount, Snip, Turn, creases, most_folds, notches, segment_
 import ./stages { Strip }
 import ./steps
 
-// At a level that `cuts_inside`, the scissors miss the packet's outer layers.
-pub table Level | title: Str  | folds: FoldCount | most_layers: Size | cuts_inside: Bool {
-  hatchling     | "Hatchling" | 2                | 2                 | false
-  whelp         | "Whelp"     | 3                | 3                 | false
-  drake         | "Drake"     | 4                | 3                 | false
-  wyvern        | "Wyvern"    | 4                | 3                 | true
-  dragon        | "Dragon"    | 5                | 4                 | true
+// At a level that `cuts_inside`, the scissors miss the packet's outer layers. At one that
+// `combines_mistakes`, a card makes two, since if every wrong card is one slip from the right one,
+// that's the card that's most like the rest.
+pub table Level | title: Str | folds: FoldCount | most_layers: Size | cuts_inside: Bool
+    | combines_mistakes: Bool {
+  hatchling | "Hatchling" | 2 | 2 | false | false
+  whelp     | "Whelp"     | 3 | 3 | false | false
+  drake     | "Drake"     | 4 | 3 | false | true
+  wyvern    | "Wyvern"    | 4 | 3 | true  | true
+  dragon    | "Dragon"    | 5 | 4 | true  | true
 }
-
-// If every wrong card is one slip from the right one, that's the card that's most like the rest.
-fn Level.combines_mistakes(self) -> Bool { self is :drake | :wyvern | :dragon }
 
 const most_choices = 4
 
@@ -134,7 +134,7 @@ fn deal_wrong_choices(level: Level, folds: [Turn], edit rng: Rng) -> List<Choice
   choices.truncate(most_choices - 1)
 
   // This draws no random number, so a link keeps its right letter.
-  if level.combines_mistakes() and with_both_mistakes(folds, choices[0], choices[1]) is some(both) {
+  if level.combines_mistakes and with_both_mistakes(folds, choices[0], choices[1]) is some(both) {
     choices[2] = both
   }
 

@@ -1,5 +1,5 @@
 import icons { Icon }
-import ./folding { Turn }
+import ./arrow { arrow }
 import ./game
 import ./steps { Step, all_steps, ticks_per_step }
 import ./words
@@ -62,8 +62,4 @@ view StepFace(step: Step) {
       <small>"open"</small>
     }
   }
-}
-
-pub fn arrow(turn: Turn) -> icons.Drawing {
-  if turn == :left { icons.corner_up_left } else { icons.corner_up_right }
 }

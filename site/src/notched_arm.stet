@@ -5,12 +5,12 @@ import ./question { Question }
 import ./words
 
 // One notched arm: its layers, and how its notches are shared with the arm that swings out of it.
-pub view Sharing(question: Question, arm: Size) {
+pub view NotchedArm(question: Question, arm: Size) {
   clipped = question.clipped_in(arm)
   layers = question.layers_per_arm()
   new_arm = partner(arm, question.open_folds.size)
 
-  <div class="sharing" role="group" aria-labelledby="layers-{arm}">
+  <div class="notched-arm" role="group" aria-labelledby="layers-{arm}">
     <div class="bundle">
       <p id="layers-{arm}">
         <b>"Arm {arm + 1}: "</b>
@@ -22,7 +22,7 @@ pub view Sharing(question: Question, arm: Size) {
         }
       </div>
     </div>
-    <div class="share">
+    <div class="tallies">
       <Tally arm={arm} count={question.notches_in(arm)}/>
       <Move from={new_arm} to={arm} count={question.notches_in(new_arm)}/>
       <Move from={arm} to={new_arm} count={question.notches_in(arm)}/>

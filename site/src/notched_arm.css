@@ -1,4 +1,4 @@
-.sharing { display: flex; flex-wrap: wrap; align-items: center; justify-content: center; gap: 0.3rem 0.6rem }
+.notched-arm { display: flex; flex-wrap: wrap; align-items: center; justify-content: center; gap: 0.3rem 0.6rem }
 .bundle { flex: 1 1 9rem; min-width: 0 }
 .bundle:has(span:nth-child(16)) { flex-basis: 16rem }
 p { margin: 0 0 0.15rem; font-size: 0.78rem; line-height: 1.25 }
@@ -11,8 +11,8 @@ p { margin: 0 0 0.15rem; font-size: 0.78rem; line-height: 1.25 }
 .many span { font-size: 0 }
 .many span:nth-child(4n):not(:last-child) { margin-inline-end: 3px }
 
-.share { display: flex; align-items: center; gap: 0.2rem }
-.share button { width: 2.4rem; height: 2.4rem }
+.tallies { display: flex; align-items: center; gap: 0.2rem }
+.tallies button { width: 2.4rem; height: 2.4rem }
 .tally { display: grid; justify-items: center; min-width: 3.1rem; font-size: 0.72rem; line-height: 1.25; white-space: nowrap }
 .tally b { width: 1.5rem; border-radius: 50%; font-size: 0.9rem; line-height: 1.5rem; text-align: center }
 
