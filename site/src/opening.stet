@@ -5,7 +5,6 @@ import ./folding { segment_count }
 import ./game
 import ./lessons
 import ./stages { Strip }
-import ./words
 import ./working { Working }
 
 pub view Opening(working: Working) {
@@ -57,11 +56,9 @@ view Lesson(working: Working, answer: Strip) {
   <p>{lessons.how_it_opens(real, working.fold())}</p>
   <p>{lessons.where_notches_are(real, working.answered())}</p>
   if working.is_finished() {
-    notches = if real.notches.size == 1 { "a notch" } else { "notches" }
     <p>
-      <b>"You got {working.right_count()} of {real.folds.size} right. "</b>
-      "It opens to shape {words.letter(game.round.puzzle.answer())}, "
-      "with {notches} in {words.numbered("segment", real.notches)}."
+      <b>"{lessons.how_many_were_right(working)} "</b>
+      {lessons.what_it_opens_to(game.round.puzzle)}
     </p>
   }
 }

@@ -1,9 +1,14 @@
-// The sentences that say why the unfolding stopped.
+// The sentences of a verdict: how the unfolding ended, and why.
 import ./choices { Mistake, misremembered }
-import ./folding { Turn }
+import ./folding { Turn, segment_count }
 import ./marks { Grade, graded }
 import ./stages { Contradiction, Strip }
-import ./words { numbered }
+import ./words { notches, numbered }
+
+pub fn what_went_right(real: Strip) -> Text {
+  segments = segment_count(real.folds.size)
+  "{segments} segments and {notches(real.notches.size)}, all just where you said."
+}
 
 // The number, counted from 1, of the fold that had just opened.
 pub fn stopping_fold(real: Strip, found: Contradiction) -> Int {
@@ -19,24 +24,26 @@ pub fn what_went_wrong(real: Strip, guess: Strip, found: Contradiction) -> Text 
     }
     :notches(arm) if found.opened == real.folds.size => {
       if seen.notch_counts[arm] > 0 {
-        "Your shape is right, but the circled segment has a notch that you didn't mark."
+        "{how_shape_fared(real, found)}, but the circled segment has a notch that you didn't mark."
       } else {
-        "Your shape is right, but you marked the circled segment, and it has no notch."
+        "{how_shape_fared(real, found)}, but you marked the circled segment, and it has no notch."
       }
     }
     :notches(arm) => {
-      "The shape holds so far, but the circled arm has {notches(seen.notch_counts[arm])}. "
+      "{how_shape_fared(real, found)}, but the circled arm has {notches(seen.notch_counts[arm])}. "
         + "Folded back up, your marks put {notches(predicted.notch_counts[arm])} there."
     }
   }
 }
 
-pub fn notches(count: Size) -> Text {
-  if count == 0 { "no notches" } else { count.with_noun("notch", "notches") }
+// This begins a sentence that blames the notches, in a verdict or in a working.
+pub fn how_shape_fared(real: Strip, found: Contradiction) -> Text {
+  if found.opened == real.folds.size { "Your shape is right" } else { "The shape holds so far" }
 }
 
 pub fn where_notches_land(real: Strip) -> Text {
-  if real.notches.is_empty() { return "There are no notches." }
+  require not real.notches.is_empty()
+
   subject = if real.notches.size == 1 { "notch is" } else { "notches are" }
   "Counting from the pin, the {subject} in {numbered("segment", real.notches)}."
 }

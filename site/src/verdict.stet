@@ -1,6 +1,5 @@
 import icons { Icon }
 import ./asking { WorkItOut }
-import ./folding { segment_count }
 import ./game
 import ./reasons
 import ./stages { Contradiction, Strip }
@@ -34,14 +33,11 @@ pub view Verdict(guess: Strip) {
 }
 
 view Solved() {
-  segments = segment_count(game.round.puzzle.fold_count())
-  notches = game.round.puzzle.snip.layers.with_noun("notch", "notches")
-
   <h2>
     <Icon name={icons.circle_check}/>
     if game.was_scored { "You saw it coming" } else { "That's the one" }
   </h2>
-  <p>"{segments} segments and {notches}, all just where you said."</p>
+  <p>{reasons.what_went_right(game.round.puzzle.strip)}</p>
 }
 
 view Stopped(guess: Strip, found: Contradiction) {

@@ -1,4 +1,5 @@
-// The sentences that describe a puzzle. People count folds and layers from 1.
+// The sentences that describe a puzzle, and the phrases that other sentences share. People count
+// folds and layers from 1.
 import ./folding { Turn, creases, segment_count }
 import ./puzzle { Puzzle }
 import ./steps { Instant, Step }
@@ -38,6 +39,11 @@ pub fn letter(choice: Size) -> Text { "ABCD"[choice..choice + 1] }
 // A shape, for someone who can't see it.
 pub fn route(folds: [Turn]) -> Text {
   "From the pin, it turns {creases(folds).map(turn => turn.name).join(", ")}."
+}
+
+// Such as "no notches", or "1 notch".
+pub fn notches(count: Size) -> Text {
+  if count == 0 { "no notches" } else { count.with_noun("notch", "notches") }
 }
 
 // Such as "segment 5", or "layers 1, 2 and 3".
