@@ -2,6 +2,7 @@
 import widgets/shortcuts { Command }
 import ./cards
 import ./game
+import ./playback
 import ./words
 
 pub type Action = choose(Size) | unfold | replay | new_strip
@@ -29,7 +30,7 @@ pub fn press(event: KeyEvent) {
       cards.pass_focus_to(choice)
     }
     :unfold => game.unfold()
-    :replay => game.replay()
+    :replay => playback.replay()
     :new_strip => game.next_strip(game.round.puzzle.level)
   }
 }

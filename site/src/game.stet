@@ -2,16 +2,14 @@
 import browser
 import router
 import storage
+import ./focus
 import ./folding { Turn }
 import ./progress { Progress }
 import ./puzzle { Level, Puzzle, from_code }
 import ./question { question_for }
 import ./round { Round }
-import ./steps { Instant, ticks_per_step }
 import ./way_back { WayBack }
 import ./worksheet { worksheet_for }
-
-const step_milliseconds = 1400.0
 
 live saved = storage.slot("progress", Progress())
 
@@ -22,16 +20,6 @@ pub live is_working = @round.phase is :working(_)
 
 var way_back = WayBack()
 pub live can_go_back = @way_back.is_offered()
-
-// For someone who has asked for less motion, the paper jumps from one step to the next.
-var skips_motion = false
-live exact_instant = @round.instant()
-
-pub live instant = if @skips_motion and @round.is_moving() {
-  Instant { ..@exact_instant, progress: @exact_instant.progress.round() }
-} else {
-  @exact_instant
-}
 
 pub live shown_contradiction = @round.shown_contradiction()
 pub live suspects = @round.suspects()
@@ -105,21 +93,14 @@ pub fn go_back() {
 
   @round = @way_back.go_back() else return
   remember_level(@round.puzzle.level)
-  look_at_mat()
+  focus.look_at_mat()
 }
 
 fn remember_level(level: Level) { @saved.change(it => it.move_to(level)) }
 
 pub fn next_strip(level: Level) {
   start(level)
-  look_at_mat()
-}
-
-// The button that was pressed is about to go, so the focus needs somewhere else to be. On a phone,
-// the mat may also have been scrolled out of sight.
-fn look_at_mat() {
-  Window.focus("notebook")
-  Window.scroll_into_view("mat")
+  focus.look_at_mat()
 }
 
 pub fn unfold() {
@@ -127,7 +108,7 @@ pub fn unfold() {
   @progress_before_unfolding = @saved.value
   @round.unfold()
   record_result()
-  look_at_mat()
+  focus.look_at_mat()
 }
 
 fn record_result() {
@@ -137,12 +118,12 @@ fn record_result() {
 
 pub fn retry() {
   @round.retry()
-  look_at_mat()
+  focus.look_at_mat()
 }
 
 pub fn show_answer() {
   @round.show_answer()
-  look_at_mat()
+  focus.look_at_mat()
 }
 
 pub fn choose(choice: Size) { @round.choose(choice) }
@@ -158,7 +139,7 @@ pub fn work_it_out() {
   give_up_first_try()
   @round.work_it_out()
   @way_back.end_if_begun(@round)
-  look_at_question()
+  focus.look_at_question()
 }
 
 fn give_up_first_try() {
@@ -166,49 +147,23 @@ fn give_up_first_try() {
   @saved.change(it => it.give_up_first_try(puzzle))
 }
 
-// A screen reader reads the heading that gets the focus, which says what fold is next.
-fn look_at_question() {
-  Window.focus("question")
-  Window.scroll_into_view("notebook")
-}
-
 pub fn choose_turn(turn: Turn) { @round.choose_turn(turn) }
 pub fn move_notch(from: Size) { @round.move_notch(from) }
 
 pub fn open_fold() {
   @round.open_fold()
-  look_at_mat()
+  focus.look_at_mat()
 }
 
 pub fn go_on() {
   @round.go_on()
-  look_at_question()
+  focus.look_at_question()
 }
 
 pub fn back_to_predicting() {
   @round.back_to_predicting()
-  look_at_mat()
+  focus.look_at_mat()
 }
 
-pub fn replay() { @round.play(0, @round.limit()) }
-
-pub fn replay_step(index: Size) {
-  @round.play(index * ticks_per_step, (index + 1) * ticks_per_step)
-}
-
-pub fn seek(clock: Int) { @round.play(clock, clock) }
-
-task move_paper {
-  run while @round.is_moving()
-
-  @skips_motion = Window.matches_media("(prefers-reduced-motion: reduce)")
-  var last_frame = await Window.next_frame()
-  loop {
-    now = await Window.next_frame()
-
-    // A hidden tab gets no frames, and shouldn't come back to find that it missed a fold.
-    steps = min(now - last_frame, 250.0) / step_milliseconds
-    last_frame = now
-    @round.advance((steps * F64(ticks_per_step)).round().to_int_clamped(1, ticks_per_step))
-  }
-}
+pub fn play(from: Size, to: Size) { @round.play(from, to) }
+pub fn advance(ticks: Size) { @round.advance(ticks) }

@@ -1,6 +1,7 @@
 import ./confetti { Confetti }
 import ./game
 import ./paper { Paper, Pin }
+import ./playback
 import ./ring { Ring }
 import ./scene { scene_at }
 import ./scissors { Scissors }
@@ -10,10 +11,10 @@ import ./words
 // The cutting mat, where the real strip is folded and opened.
 pub view Mat() {
   live puzzle = game.round.puzzle
-  live scene = scene_at(@puzzle.strip, game.instant)
+  live scene = scene_at(@puzzle.strip, playback.instant)
 
   <section id="mat" class="board" aria-label="The real strip">
-    <p class="caption" aria-live="polite">{words.caption(@puzzle, game.instant)}</p>
+    <p class="caption" aria-live="polite">{words.caption(@puzzle, playback.instant)}</p>
     <svg class="mat" viewBox="0 0 640 520" role="img" aria-label="The paper strip, seen from above">
       <Paper wall={@scene.wall}/>
       <Pin at={@scene.track.along(0, 0.0)}/>
@@ -25,12 +26,12 @@ pub view Mat() {
           padding={32.0}
         />
       }
-      if game.instant.step == :snip and 0.0 < game.instant.progress < 1.0 {
+      if playback.instant.step == :snip and 0.0 < playback.instant.progress < 1.0 {
         targets = @puzzle.strip.notches.map(segment => @scene.track.middle(segment))
         <Scissors
           targets={targets}
           comes_from_left={2 * @puzzle.snip.skipped < @scene.track.segment_count()}
-          progress={game.instant.progress}
+          progress={playback.instant.progress}
         />
       }
       if game.round.is_solved() { <Confetti/> }

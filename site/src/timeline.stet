@@ -1,6 +1,7 @@
 import icons { Icon }
 import ./arrow { arrow }
 import ./game
+import ./playback
 import ./steps { Step, all_steps, ticks_per_step }
 import ./words
 
@@ -15,7 +16,7 @@ pub view Timeline() {
       aria-label="Replay"
       title="Replay"
       disabled={@is_locked}
-      on.click={game.replay()}
+      on.click={playback.replay()}
     >
       <Icon name={icons.rotate_ccw}/>
     </button>
@@ -25,9 +26,9 @@ pub view Timeline() {
           class="plain step"
           class.opening={step is :open(_)}
           aria-label={words.step_name(game.round.puzzle, step)}
-          aria-current={if index == game.instant.index { "step" } else { "false" }}
+          aria-current={if index == playback.instant.index { "step" } else { "false" }}
           disabled={@is_locked or index * ticks_per_step >= game.round.limit()}
-          on.click={game.replay_step(index)}
+          on.click={playback.replay_step(index)}
         >
           <StepFace step={step}/>
         </button>
@@ -41,7 +42,7 @@ pub view Timeline() {
       step="50"
       disabled={@is_locked}
       value={game.round.clock}
-      on.input={game.seek(value)}
+      on.input={playback.seek(value)}
     />
   </div>
 }
