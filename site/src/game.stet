@@ -1,19 +1,19 @@
-// The round that's being played, and the player's progress.
-import browser
-import router
+// The round that's being played, the player's progress, and the moves that change them.
 import storage
+import ./address
 import ./focus
 import ./folding { Turn }
 import ./progress { Progress }
-import ./puzzle { Level, Puzzle, from_code }
+import ./puzzle { Level, Puzzle }
 import ./question { question_for }
 import ./round { Round }
 import ./way_back { WayBack }
 import ./worksheet { worksheet_for }
 
 live saved = storage.slot("progress", Progress())
+pub live is_score_unreadable = @saved.is_unreadable
 
-pub var round = Round(first_puzzle())
+pub var round = Round(address.linked_puzzle() else random_puzzle(@saved.value.level))
 pub live worksheet = worksheet_for(@round)
 pub live question = question_for(@round)
 pub live is_working = @round.phase is :working(_)
@@ -39,36 +39,6 @@ pub live was_scored =
 
 pub live could_score = @round.is_first_try and not @saved.value.has_tried(@round.puzzle)
 
-fn first_puzzle() -> Puzzle {
-  from_code(router.query("strip") else "") else random_puzzle(@saved.value.level)
-}
-
-// This is settled as the page opens, so that it outlasts the save that replaces the damaged score.
-pub var shows_score_notice = @saved.is_unreadable
-
-pub fn dismiss_score_notice() { @shows_score_notice = false }
-
-// Someone who follows a damaged link mustn't take a random strip for the one that was shared.
-pub var shows_link_notice = false
-
-task check_link {
-  if router.query("strip") is some(code) and from_code(code) is none {
-    @shows_link_notice = true
-    router.replace(address_without_strip())
-  }
-}
-
-pub fn dismiss_link_notice() { @shows_link_notice = false }
-
-fn address_without_strip() -> Href {
-  query = URLSearchParams(window.location.search)
-  query.delete("strip")
-
-  // A browser leaves a fragment's backslashes as they are, but an Href can't have any.
-  fragment = window.location.hash.replace(`\`, "%5C")
-  safe_href("?{query.to_string()}{fragment}") else panic("the rest is escaped already")
-}
-
 fn random_puzzle(level: Level) -> Puzzle {
   @saved.value.deal_untried(level, Random.below(1_000_000))
 }
@@ -82,10 +52,7 @@ pub fn start(level: Level) {
   @way_back.leave(@round)
   @round = Round(next)
   remember_level(level)
-  dismiss_link_notice()
-
-  // The address shouldn't go on naming a strip that's gone.
-  if router.query("strip") is not none { router.replace("?") }
+  address.forget_link()
 }
 
 pub fn go_back() {
@@ -165,5 +132,6 @@ pub fn back_to_predicting() {
   focus.look_at_mat()
 }
 
+// These two are for playback.stet, since only this file can change the round.
 pub fn play(from: Size, to: Size) { @round.play(from, to) }
 pub fn advance(ticks: Size) { @round.advance(ticks) }

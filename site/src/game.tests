@@ -4,7 +4,7 @@ import test_tabs { BrowserTab, css, wait }
 import ./by_hand { ByHand }
 import ./folding { segment_count }
 import ./player { Score, open_game, score, shared_code, verdict }
-import ./puzzle { deal }
+import ./puzzle { deal, from_code }
 import ./stages { Strip, first_contradiction }
 
 with test_tabs

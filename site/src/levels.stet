@@ -1,6 +1,6 @@
-import browser
 import icons { Icon }
 import widgets/toasts
+import ./address
 import ./game
 import ./progress { most_stars }
 import ./puzzle { Level }
@@ -26,7 +26,7 @@ pub view Levels() {
 }
 
 fn share() {
-  link = "{window.origin}{window.location.pathname}?strip={game.round.puzzle.code()}"
+  link = address.link_to(game.round.puzzle)
   if await Clipboard.write(link) {
     toasts.show("Copied a link to this very strip.", kind: :success)
   } else {
