@@ -103,6 +103,18 @@ html, body { background: var(--desk) }
   font: 700 0.85rem var(--font-sans);
 }
 
+/* A card or a turn to choose. It's a label that its radio button covers, unseen, and it's filled
+   with --chosen while that's checked. */
+.option { position: relative; flex: 1 1 0; border: 2px solid var(--border); cursor: pointer }
+.option input { position: absolute; inset: 0; width: 100%; height: 100%; margin: 0; opacity: 0; cursor: inherit }
+.option:hover { border-color: var(--muted-foreground) }
+.option:has(:checked) { border-color: var(--primary-text); background: var(--chosen) }
+.option:has(:focus-visible) { outline: 2px solid var(--primary-text); outline-offset: 2px }
+
+@media (forced-colors: active) {
+  .option:has(:checked) { forced-color-adjust: none; border-color: Highlight; outline-color: CanvasText; background: Highlight }
+}
+
 .verdict {
   --tone: var(--muted-foreground);
   display: grid;

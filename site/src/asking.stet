@@ -55,7 +55,7 @@ view Turns(chosen: Turn?) {
     <h3 id="which-way" class="task"><b>"1"</b> "Which way does the new corner turn?"</h3>
     <div>
       for turn in Turn.all {
-        <label>
+        <label class="option">
           <input
             type="radio"
             name="turn"

@@ -29,7 +29,7 @@ view Card(index: Size, folds: List<Turn>, is_chosen: Bool) {
   live sketch = Sketch(folds, least_size: 150.0)
   live pin = @sketch.track.along(0, 0.0)
 
-  <label>
+  <label class="option">
     <input
       type="radio"
       name="shape"

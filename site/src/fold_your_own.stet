@@ -4,7 +4,7 @@ import ./arrow { arrow }
 import ./folding { Turn, most_folds, segment_count }
 import ./own_strip
 import ./paper { Paper, Pin }
-import ./scene { opened_scene }
+import ./scene { mat_view_box, opened_scene }
 
 const crossing_sentence = "Real paper couldn't lie like this: it would pass through itself."
 
@@ -31,7 +31,7 @@ pub view FoldYourOwn() {
         }
       </p>
       <Zoomable class="window" label="The opened strip" fills={true} zoom={edit @zoom}>
-        <svg viewBox="0 0 640 520" role="img" aria-label="The paper strip, seen from above">
+        <svg viewBox={mat_view_box} role="img" aria-label="The paper strip, seen from above">
           <Paper wall={@scene.wall}/>
           <Pin at={@scene.track.along(0, 0.0)}/>
         </svg>

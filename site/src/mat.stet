@@ -3,7 +3,7 @@ import ./game
 import ./paper { Paper, Pin }
 import ./playback
 import ./ring { Ring }
-import ./scene { scene_at }
+import ./scene { mat_view_box, scene_at }
 import ./scissors { Scissors }
 import ./timeline { Timeline }
 import ./words
@@ -15,7 +15,12 @@ pub view Mat() {
 
   <section id="mat" class="board" aria-label="The real strip">
     <p class="caption" aria-live="polite">{words.caption(@puzzle, playback.instant)}</p>
-    <svg class="mat" viewBox="0 0 640 520" role="img" aria-label="The paper strip, seen from above">
+    <svg
+      class="mat"
+      viewBox={mat_view_box}
+      role="img"
+      aria-label="The paper strip, seen from above"
+    >
       <Paper wall={@scene.wall}/>
       <Pin at={@scene.track.along(0, 0.0)}/>
       if game.shown_contradiction is some(contradiction) {

@@ -7,8 +7,17 @@ import ./steps { Instant }
 import ./track { Track }
 import ./wall { Wall }
 
-// The part of the mat that the paper's top edge stays within.
-const frame = Bounds { low: Point { x: 50.0, y: 36.0 }, high: Point { x: 580.0, y: 468.0 } }
+// The mat's drawing is this size, whatever the screen's.
+pub const mat_width = 640.0
+pub const mat_height = 520.0
+pub const mat_view_box = "0 0 {mat_width} {mat_height}"
+
+// The part of the mat that the paper's top edge stays within. It leaves more room to the right and
+// below, where the paper's foot is.
+const frame = Bounds {
+  low: Point { x: 50.0, y: 36.0 },
+  high: Point { x: mat_width - 60.0, y: mat_height - 52.0 },
+}
 
 // The scissors close at this point in their step.
 pub const moment_of_cut = 0.55
